@@ -1,0 +1,57 @@
+// Returns the words that don't have this many beats.
+fn miscounted(beats: Int, listed: Str) -> List<Str> {
+  listed.words().filter(word => count(word) != beats)
+}
+
+test "words of one beat" {
+  listed = """
+    a I O the she aye eye eyes sea shore loves loved kissed cloth tweed waulk loch whole smile
+    whirled called stirred played tongue league isle fire hour friend priest pier fierce cried
+    queen guard square you yes hmm clothes makes once were rhyme hò
+    """
+  expect miscounted(1, listed) == []
+}
+
+test "words of two beats" {
+  listed = """
+    Morag Effie Ishbel Kirsty Una Mairi table tables tumbled little acre hundred wanted faded
+    kisses dances ages washes going being crying playing lion quiet giant nation million precious
+    lonely homeward something careful lovers forest goodbye player beyond rhythm people every
+    evening wicked ocean patient whisky sweetheart bonnie lassie café fireside barefoot flower
+    """
+  expect miscounted(2, listed) == []
+}
+
+test "words of three beats" {
+  listed = """
+    ferryman minister beautiful happier bonniest curious violet usual idea everyone carefully
+    loneliness yesterday tomorrow potatoes Hebrides belovèd attention completely handsomely
+    """
+  expect miscounted(3, listed) == []
+}
+
+test "contractions" {
+  expect miscounted(1, "I'm she's we'll you're they've I'd don't can't won't weren't 'tis") == []
+  expect miscounted(2, "didn't isn't couldn't it'll could've horse's Morag's Effie’s") == []
+}
+
+test "a singer can split a beat or drop one" {
+  expect count("fi-re") == 2
+  expect count("o'er") == 1
+  expect count("mem'ry") == 2
+}
+
+expect count("Speed, bonnie boat, like a bird on the wing") == 10
+expect count("Oh, the summer time is coming") == 8
+expect count(" ... !? '' ") == 0
+expect breakdown("Over the sea!") == "over(2) the(1) sea(1)"
+
+expect is_countable("Hì rì, it's a café!")
+expect not is_countable("7 sheep")
+expect not is_countable("песня")
+
+test "the beats of two phrases add up" (first: Text, second: Text) {
+  expect count("{first} {second}") == count(first) + count(second)
+}
+
+test "every word takes a beat" (line: Text) { expect count(line) >= words(line).size }
