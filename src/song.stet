@@ -1,0 +1,115 @@
+// The song so far, and the rules that every verse of it keeps.
+import ./beats
+import ./deeds { Deed }
+import ./village { Person, Village, leader }
+
+// What a verse says about someone. It has no deed if it's banter that matches none, and its word
+// is the one that an answer can throw back.
+pub data Gossip { about: Person, deed: Deed?, word: Text? }
+
+pub data Verse {
+  singer: Person,
+  words: Text,
+  teases: List<Gossip> = [],  // Each woman in here is owed an answering verse.
+  mentions: Gossip? = none,   // What the singer says about herself, to own it or to deny it.
+  is_cruel: Bool = false,
+}
+
+// A tease that's waiting for its answer.
+pub data Tease { by: Person, gossip: Gossip, is_cruel: Bool }
+
+pub type Song {
+  pub readonly village: Village,
+  pub readonly refrain: Text,
+  pub readonly beats: Int,
+  pub readonly verses: List<Verse>,
+  pub readonly waiting: List<Person>,  // Those who are owed an answer, first teased first.
+}
+  // Every verse has the beats of the opening line.
+  claim @verses.size > 0 and every verse in @verses { beats.count(verse.words) == @beats }
+  // A neighbor sings only what she knows, or what an earlier verse has sung.
+  claim every at, verse in @verses { is_honest(verse, @village, @verses[..at]) }
+  // Between two teasings of one woman, she has sung.
+  claim every later in 0..@verses.size {
+    every earlier in 0..later {
+      every gossip in @verses[later].teases {
+        if is_teased(gossip.about, @verses[earlier]) {
+          any between in earlier + 1..later { @verses[between].singer == gossip.about }
+        }
+      }
+    }
+  }
+  // Anyone who has been teased has since sung, or is still waiting to.
+  claim every at, verse in @verses {
+    every gossip in verse.teases {
+      @waiting.has(gossip.about)
+        or any later in at + 1..@verses.size { @verses[later].singer == gossip.about }
+    }
+  }
+  claim every method { @refrain == old @refrain and @beats == old @beats }
+
+spec fn is_teased(person: Person, verse: Verse) -> Bool {
+  any gossip in verse.teases { gossip.about == person }
+}
+
+pub spec fn was_sung(gossip: Gossip, verses: [Verse]) -> Bool {
+  any verse in verses { verse.teases.has(gossip) }
+}
+
+pub spec fn may_tell(singer: Person, gossip: Gossip, village: Village, earlier: [Verse]) -> Bool {
+  (gossip.deed is some(deed) and village.knows(singer, gossip.about, deed))
+    or was_sung(gossip, earlier)
+}
+
+pub spec fn is_honest(verse: Verse, village: Village, earlier: [Verse]) -> Bool {
+  verse.singer == leader
+    or ((every gossip in verse.teases { may_tell(verse.singer, gossip, village, earlier) })
+      and if verse.mentions is some(own) { may_tell(verse.singer, own, village, earlier) })
+}
+
+// The leader's opening line sets the beat.
+pub fn Song.open(take village: Village, take refrain: Text, take opening: Verse) -> Song {
+  proved require opening.singer == leader
+  claim result.refrain == old refrain and result.verses == [old opening]
+
+  waiting = opening.teases.map(gossip => gossip.about)
+  Song { village, refrain, beats: beats.count(opening.words), verses: [opening], waiting }
+}
+
+// Adds a verse, which counts as its singer's answer if she was owed one.
+pub fn Song.sing(edit self, take verse: Verse) {
+  require beats.count(verse.words) == @beats
+  proved require is_honest(verse, @village, @verses)
+  proved require every gossip in verse.teases { not @waiting.has(gossip.about) }
+  claim @verses == old @verses + [old verse]
+
+  @waiting.retain(person => person != verse.singer)
+  @waiting.extend(verse.teases.map(gossip => gossip.about))
+  @verses.push(verse)
+}
+
+// Returns the tease that has waited longest for its answer.
+pub fn Song.due(self) -> Tease? {
+  claim (result is none) == @waiting.is_empty()
+  claim if result is some(tease) {
+    tease.gossip.about == @waiting[0] and was_sung(tease.gossip, @verses)
+  }
+
+  person = try @waiting.first()
+  for verse in reverse @verses {
+    if verse.teases.first_where(gossip => gossip.about == person) is some(gossip) {
+      return Tease { by: verse.singer, gossip, is_cruel: verse.is_cruel }
+    }
+  }
+
+  panic("only a verse puts someone on the waiting list")
+}
+
+// Counts the verses that have teased someone with this deed.
+pub fn Song.times_sung(self, about: Person, deed: Deed) -> Int {
+  @verses.count(verse => verse.teases.any(gossip => gossip.about == about and gossip.deed == deed))
+}
+
+pub fn Song.has_words(self, words: Str) -> Bool {
+  @verses.any(verse => beats.words(verse.words) == beats.words(words))
+}

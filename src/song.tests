@@ -1,0 +1,32 @@
+fn banter(about: Person) -> Gossip { Gossip { about, deed: none, word: none } }
+
+fn teasing_two() -> Song {
+  teases = [banter(:morag), banter(:una)]
+  opening = Verse { singer: leader, words: "Morag, Una, tell us all", teases: copy teases[..] }
+  Song.open(Village { tales: [] }, "Hi ri o", opening)
+}
+
+expect teasing_two().beats == 7
+
+test "those who are teased answer in the order that they were named" {
+  var song = teasing_two()
+  expect song.due() == Tease { by: leader, gossip: banter(:morag), is_cruel: false }
+
+  song.sing(Verse { singer: :morag, words: "Not a word will pass my lips" })
+  expect song.waiting == [:una]
+
+  song.sing(Verse { singer: :una, words: "Nor will any word pass mine" })
+  expect song.due() is none
+}
+
+test "someone who has answered can be teased again, and goes to the back" {
+  var song = teasing_two()
+  song.sing(Verse { singer: :morag, words: "Not a word will pass my lips" })
+  gossip = Gossip { about: :morag, deed: :goat, word: "goat" }
+  song.sing(Verse { singer: leader, words: "Morag rode the goat to town", teases: [gossip] })
+  expect song.waiting == [:una, :morag]
+  expect song.times_sung(:morag, :goat) == 1 and song.times_sung(:una, :goat) == 0
+}
+
+expect teasing_two().has_words("morag una: TELL us all!")
+expect not teasing_two().has_words("Morag, Una, tell us more")
