@@ -1,0 +1,181 @@
+// The neighbors' phrase book. It puts what a singer means into words, at any length of line.
+//
+// So that the pieces scan when they're joined, a phrase that leads up to a name or a deed ends on
+// a weak beat, and one that trails after starts on a weak beat.
+import random
+import unicode
+import ./deeds { Deed, in_first_person }
+import ./meter { Drafts }
+import ./village { Person }
+
+// The shortest line that holds a name and a deed.
+pub const min_beats = 5
+
+// Only the meanings that hold a Deed put one into words. The others can give nothing away but the
+// word that they throw back.
+pub type Meaning =
+  | tell(Person, Deed)
+  | repeat(Person, Text?)
+  | confess(Deed)
+  | volunteer(Deed)
+  | unburden(Deed)
+  | deny(Text?)
+  | protest(Text?)
+  | brush_off(Text?)
+  | thank
+  | doubt_flattery
+  | work
+
+// `lyrics` is the song so far, whose phrases are avoided where there's a choice.
+pub fn words_for(meaning: Meaning, beats: Int, lyrics: Str, edit rng: random.Rng) -> Text {
+  require beats >= min_beats
+
+  drafts(meaning, Drafts(beats, lyrics)).finish(edit rng)
+    else panic("every meaning has a wording of five beats or fewer")
+}
+
+fn drafts(meaning: Meaning, line: Drafts) -> Drafts {
+  match meaning {
+    :tell(about, deed) => line.ornament([
+      "Oh, ",
+      "Well, ",
+      "Listen: ",
+      "Hush now, ",
+      "I know that ",
+      "It's true that ",
+      "Let me tell you, ",
+      "I saw it all when ",
+      "Lean in close and listen: ",
+    ])
+      .then(["{about.called} "])
+      .then(deed.phrases())
+      .ornament([
+        ", she did",
+        ", my dears",
+        ", and that's the truth",
+        ", and thought that no one saw",
+      ])
+    :repeat(about, word) => line.if_room(echo(word))
+      .then(["{about.called}, "])
+      .then([
+        "tell",
+        "tell us",
+        "tell us more",
+        "sing it again",
+        "so I heard them sing",
+        "we've not done with that",
+        "that's the talk around the cloth",
+        "don't you think that I forgot",
+      ])
+      .ornament([", my dear", ", now don't be shy", ", and leave no morsel out"])
+    :confess(deed) => own_up(line, deed, [
+      "Aye, I ",
+      "Yes, I ",
+      "It's true, I ",
+      "Oh aye, I ",
+      "Right enough, I ",
+      "I'll not deny I ",
+      "Since you know it, aye, I ",
+    ]).ornament([", I did", ", so there", ", and I don't care", ", and I'd do it again"])
+    :volunteer(deed) => own_up(line, deed, [
+      "Worse: I ",
+      "Far worse: I ",
+      "Worse than that, I ",
+      "That's not the half: I ",
+      "If you want a tale, I ",
+    ]).ornament([", I did", ", so there", ", and there you are"])
+    :unburden(deed) => own_up(line, deed, [
+      "Aye, I ",
+      "Ach well, I ",
+      "God forgive me, I ",
+      "Here among my friends: I ",
+    ]).ornament([", it's true", ", and now it's out", ", and I can laugh at last"])
+    :deny(word) => line.if_room(echo(word))
+      .then([
+        "Not I",
+        "Not a bit",
+        "Never me",
+        "Not on your life",
+        "Never in my life",
+        "Not a word is true",
+        "You've got the wrong girl there",
+        "That was someone else, I swear",
+        "You were dreaming, I declare",
+        "I was at home the whole day long",
+        "May my porridge burn if that is true",
+      ])
+      .ornament([", my dear", ", indeed", ", and that is that", ", so put that tale to bed"])
+    :protest(word) => line.if_room(echo(word))
+      .then([
+        "For shame",
+        "That's not so",
+        "That's a lie",
+        "No, and no more",
+        "No, and shame on you",
+        "That's a wicked lie",
+        "It's false, and cruel too",
+        "No, and I thought you my friend",
+        "That's a lie, and cuts me deep",
+        "It isn't true, and isn't kind",
+      ])
+      .ornament([", I say", ", now let me be", ", and I will hear no more"])
+    :brush_off(word) => line.if_room(echo(word))
+      .then([
+        "Old news",
+        "Never mind",
+        "Let me be",
+        "Don't look at me",
+        "Never you mind me",
+        "Look across the cloth",
+        "There's better to be had",
+        "I know better tales than that",
+        "There's a richer tale to tell",
+        "You're fishing in an empty loch",
+        "That's a sprat, and I can land a whale",
+      ])
+      .ornament([", my dears", ", just wait", ", now listen here", ", so lend an ear to me"])
+    :thank => line.then([
+      "Bless your heart",
+      "You're kind to say",
+      "Now you make me blush",
+      "That has warmed my hands",
+      "You've put the heart in me",
+      "Kindly sung, and thanks to you",
+      "Sing it louder, don't stop now",
+      "For that I'll thump till break of day",
+      "That's as good as sunshine after rain",
+    ]).ornament([", my dear", ", my lass", ", so pass the cloth", ", and here's my hand on it"])
+    :doubt_flattery => line.then([
+      "Honey tongue",
+      "That's sweet enough",
+      "Butter's for the bread",
+      "You're after something, you",
+      "Save your butter for the bread",
+      "Too much sugar spoils the tea",
+      "I've heard that tune from you before",
+    ]).ornament([", my dear", ", now let it rest", ", go sing of someone else"])
+    :work => line.then([
+      "Thump the cloth",
+      "Around it goes",
+      "Pass it to the left",
+      "Wet and heavy wool",
+      "The tweed is coming on",
+      "Sunwise goes the good grey tweed",
+      "Lift it, push it, pass it on",
+      "The rain is beating on the thatch",
+      "This will keep a man warm out at sea",
+    ]).ornament([", my girls", ", and round again", ", and we'll be done by dark"])
+  }
+}
+
+fn own_up(line: Drafts, deed: Deed, openings: [Str]) -> Drafts {
+  phrases = deed.phrases().map(phrase => in_first_person(phrase))
+  line.then(openings).then(phrases.map(phrase => phrase[..]))
+}
+
+// Throws a word back as a question, as in "Herring? ".
+fn echo(word: Text?) -> Text {
+  heard = word else return ""
+  first = heard.first_chars(1)
+  "{unicode.upper(first)}{heard[first.size..]}? "
+}

@@ -1,0 +1,74 @@
+// Fits a verse to a number of beats. A verse is built from left to right, with a choice of
+// phrases at each step. Every way that fits is kept with a cost, and a cheap one is sung.
+import random
+import ./beats
+
+data Draft { words: Text, beats: Int, cost: Int }
+
+pub type Drafts {
+  beats: Int,
+  lyrics: Text,  // What has been sung so far, so that fresh phrases can be preferred.
+  drafts: List<Draft>,
+}
+
+const cost_of_reuse = 2
+const cost_of_omission = 6
+const cost_of_lilted_beat = 2
+const cost_of_luck = 4
+
+pub fn Drafts.new(beats: Int, lyrics: Str) -> Drafts {
+  Drafts { beats, lyrics, drafts: [Draft { words: "", beats: 0, cost: 0 }] }
+}
+
+// Adds one of these phrases.
+pub fn Drafts.then(self, phrases: [Str]) -> Drafts { @extended(phrases, 0, none) }
+
+// Adds one of these phrases if it helps to fill the line.
+pub fn Drafts.ornament(self, phrases: [Str]) -> Drafts { @extended(phrases, 1, 0) }
+
+// Adds this phrase unless there's no room for it.
+pub fn Drafts.if_room(self, phrase: Str) -> Drafts { @extended([phrase], 0, cost_of_omission) }
+
+fn Drafts.extended(self, phrases: [Str], cost_per_beat: Int, cost_to_skip: Int?) -> Drafts {
+  var drafts = List<Draft>()
+  if cost_to_skip is some(cost) {
+    for draft in @drafts { drafts.push(Draft { ..draft, cost: draft.cost + cost }) }
+  }
+
+  for phrase in phrases {
+    length = beats.count(phrase)
+    is_reused = phrases.size > 1 and @lyrics.contains(phrase)
+    cost = length * cost_per_beat + if is_reused { cost_of_reuse } else { 0 }
+    for draft in @drafts {
+      if draft.beats + length > @beats { continue }
+      drafts.push(Draft {
+        words: draft.words + phrase,
+        beats: draft.beats + length,
+        cost: draft.cost + cost,
+      })
+    }
+  }
+
+  Drafts { beats: @beats, lyrics: @lyrics, drafts }
+}
+
+// Picks a draft, and lilts away any beats that it leaves. Returns none if no draft was short
+// enough.
+pub fn Drafts.finish(self, edit rng: random.Rng) -> Text? {
+  var costs = List<Int>()
+  for draft in @drafts {
+    costs.push(draft.cost + (@beats - draft.beats) * cost_of_lilted_beat + rng.below(cost_of_luck))
+  }
+
+  best = @drafts[try costs.find_min_by(cost => cost)]
+  best.words + lilt(@beats - best.beats)
+}
+
+// Returns nonsense syllables, which is how a singer fills a line that's longer than her thought.
+fn lilt(length: Int) -> Text {
+  pairs = [", hi ro", ", ho ro", ", hi ri", ", hu o"]
+  var syllables = ""
+  for index in 0..length / 2 { syllables.add(pairs[index % pairs.size]) }
+  if length % 2 == 1 { syllables.add(", O") }
+  syllables
+}
