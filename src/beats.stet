@@ -24,7 +24,7 @@ pub fn is_countable(line: Str) -> Bool {
 }
 
 // An accent on an "e" says that it's sounded, as in "belovèd", so that one becomes an "E".
-fn without_accents(word: Str) -> Text {
+pub fn without_accents(word: Str) -> Text {
   var plain = ""
   for c in unicode.nfd(word.replace("è", "E").replace("é", "E")).chars {
     if unicode.is_letter(c) or c == '\'' { plain.push_char(c) }

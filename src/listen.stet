@@ -1,0 +1,120 @@
+// Works out what the table makes of a line in the player's own words.
+import ./beats
+import ./deeds { Deed }
+import ./song { Gossip }
+import ./village { Person, neighbors }
+import ./vocabulary
+
+// No neighbor appears twice in here.
+pub data Heard { teases: List<Gossip> = [], praised: List<Person> = [], is_cruel: Bool = false }
+
+type Tone = cruel(Text) | tale(Deed, Text) | kind
+
+pub fn hear(line: Str) -> Heard {
+  words = beats.words(line)
+  var heard = Heard {}
+  for (about, clause) in clauses(words) {
+    // In "Morag and Una rode the goat", Morag's part says nothing, so the whole line counts.
+    match tone(clause) else tone(words) {
+      some(:kind) => heard.praised.push(about)
+      some(:tale(deed, word)) => heard.teases.push(Gossip { about, deed, word })
+      some(:cruel(word)) => {
+        heard.teases.push(Gossip { about, deed: none, word })
+        heard.is_cruel = true
+      }
+      none => heard.teases.push(Gossip { about, deed: none, word: last_big_word(words) })
+    }
+  }
+
+  heard
+}
+
+// Returns the neighbors whom a line names, in order.
+pub fn named(line: Str) -> List<Person> { clauses(beats.words(line)).map(((about, _)) => about) }
+
+fn neighbor_called(word: Str) -> Person? {
+  (name, _) = word.cut('\'')
+  plain = beats.without_accents(name)
+  neighbors.first_where(neighbor => neighbor.name == plain)
+}
+
+// Gives each neighbor the words from her name to the next new name. The first also gets those that
+// come before hers.
+fn clauses(words: [Text]) -> List<(Person, List<Text>)> {
+  var found = List<(Person, List<Text>)>(), subject: Person? = none, clause = List<Text>()
+  for word in words {
+    if neighbor_called(word) is some(next)
+        and next != subject
+        and not found.any(((about, _)) => about == next) {
+      if subject is some(about) { found.push((about, replace(edit clause, []))) }
+      subject = next
+    }
+
+    clause.push(word)
+  }
+
+  if subject is some(about) { found.push((about, clause)) }
+  found
+}
+
+fn tone(words: [Text]) -> Tone? {
+  meant = without_negated(words)
+  if meant.first_where(word => vocabulary.is_cruel(word)) is some(word) { return :cruel(word) }
+  if meant.any(word => vocabulary.is_high_praise(word)) or declares_love(words) { return :kind }
+  if likeliest_deed(words) is some((deed, word)) { return :tale(deed, word) }
+  if meant.any(word => vocabulary.is_kind(word)) { return :kind }
+  none
+}
+
+// Drops the two words after a "no" or a "not", so that "no fool" isn't cruel, nor "not so fair"
+// kind.
+fn without_negated(words: [Text]) -> List<Text> {
+  var meant = List<Text>()
+  for at, word in words {
+    before = words[..at].last_items(2)
+    if not before.any(other => other == "no" or other == "not" or other.ends_with("n't")) {
+      meant.push(word)
+    }
+  }
+
+  meant
+}
+
+fn declares_love(words: [Text]) -> Bool {
+  for at, word in words {
+    if word == "love" and words[..at].last_items(2).any(other => other == "i" or other == "we") {
+      return true
+    }
+  }
+
+  false
+}
+
+// Returns the deed with the most cues, or the earliest of those, and the first of its cues.
+fn likeliest_deed(words: [Text]) -> (Deed, Text)? {
+  var best: (Deed, Text)? = none, most = 0
+  for deed, first in first_cues(words) {
+    cues = words.count(word => vocabulary.is_cue(word, deed))
+    if cues > most {
+      best = (deed, first)
+      most = cues
+    }
+  }
+
+  best
+}
+
+fn first_cues(words: [Text]) -> Map<Deed, Text> {
+  var cues = Map<Deed, Text>()
+  for word in words {
+    for deed in Deed.all {
+      if vocabulary.is_cue(word, deed) and not cues.has(deed) { cues[deed] = word }
+    }
+  }
+
+  cues
+}
+
+fn last_big_word(words: [Text]) -> Text? {
+  words.last_where(word => not vocabulary.is_small(word) and neighbor_called(word) is none)
+}

@@ -1,0 +1,52 @@
+import random
+import ./compose
+
+fn tease(about: Person, deed: Deed?, word: Text?) -> Heard {
+  Heard { teases: [Gossip { about, deed, word }] }
+}
+
+expect hear("The wind is high on the hill") == Heard {}
+expect hear("Morag's fond of a dram") == tease(:morag, :whisky, "dram")
+expect hear("Who was DANCING? Mòrag was!") == tease(:morag, :dance, "dancing")
+expect hear("Effie kissed a handsome lad") == tease(:effie, :kiss, "kissed")
+expect hear("Una keeps a herring in there") == tease(:una, none, "herring")
+expect hear("Una, Una, oh Una") == tease(:una, none, none)
+expect hear("Kirsty is not so fair") == tease(:kirsty, none, "fair")
+expect hear("Kirsty is no fool") == tease(:kirsty, none, "fool")
+expect hear("Ishbel is an ugly darling") == Heard { ..tease(:ishbel, none, "ugly"), is_cruel: true }
+
+expect hear("Bonnie Effie, heart of gold") == Heard { praised: [:effie] }
+expect hear("Una bakes the finest bread") == Heard { praised: [:una] }
+expect hear("We all love our Una") == Heard { praised: [:una] }
+
+expect named("Mairi is unable, and lunar") == []
+expect named("Una, Effie and Una again") == [:una, :effie]
+
+test "each of two neighbors gets her own part of the line, or else shares it" {
+  expect hear("Morag drinks and Una snores").teases.map(gossip => gossip.deed)
+    == [some(:whisky), some(:snore)]
+  expect hear("Morag and Una rode a goat").teases.map(gossip => gossip.deed)
+    == [some(:goat), some(:goat)]
+  expect hear("Morag drinks but Una's kind")
+    == Heard { ..tease(:morag, :whisky, "drinks"), praised: [:una] }
+}
+
+test "a tale in the neighbors' own words is understood" {
+  deed = each(Deed.all)
+  var rng = random.new(1)
+  for length in compose.min_beats..=20 {
+    heard = hear(compose.words_for(:tell(:effie, deed), length, "", edit rng))
+    expect heard.teases.map(gossip => (gossip.about, gossip.deed)) == [(:effie, some(deed))]
+  }
+}
+
+test "everyone who is named is teased or praised, just once" (names: List<Person>, filler: Text) {
+  line = names.map(person => "{person.called} {filler}").join(" ")
+  heard = hear(line)
+  for neighbor in neighbors {
+    times = heard.teases.count(gossip => gossip.about == neighbor)
+      + heard.praised.count(person => person == neighbor)
+    expect times == if named(line).has(neighbor) { 1 } else { 0 }
+    if names.has(neighbor) { expect times == 1 }
+  }
+}

@@ -1,0 +1,79 @@
+// The words that the table understands. Each list is of lower-case words, split by spaces.
+import ./deeds { Deed }
+
+// The words that bring a deed to mind. Their regular endings are understood too.
+table cues(deed: Deed) -> Str {
+  :kiss    => "kiss ferryman sweetheart lover love court flirt cuddle lad beau"
+  :whisky  => "whisky whiskey dram drink drank drunk tipsy tipple bottle jar churn"
+  :snore   => "snore kirk church sermon psalm preacher"
+  :bannock => "bannock bake burnt bread scone cook oven"
+  :bog     => "bog mud muddy ditch tumble stocking"
+  :seal    => "seal serenade selkie"
+  :salmon  => "salmon poach fish laird trout smuggle"
+  :dance   => "dance reel jig ceilidh fiddler"
+  :ghost   => "ghost ram haunt"
+  :hat     => "hat bonnet ribbon rent"
+  :bed     => "bed abed sleep slept asleep noon"
+  :peat    => "peat pinch"
+  :goat    => "goat"
+  :letter  => "letter wrote write sailor note"
+  :pipe    => "pipe smoke tobacco"
+  :cake    => "cake pudding"
+  :boat    => "boat sank sink sunk row aground"
+  :tea     => "tea teacup fortune"
+}
+
+pub fn is_cue(word: Str, deed: Deed) -> Bool { has_form(cues(deed), word) }
+
+pub fn is_cruel(word: Str) -> Bool {
+  has_form(
+    "ugly stupid fat hag witch fool idiot stink stank filthy hate liar slut whore bitch useless",
+    word,
+  )
+}
+
+// These make a line praise even if it touches on a deed, as in "Una bakes the finest bread".
+pub fn is_high_praise(word: Str) -> Bool {
+  has_word(
+    "finest fairest kindest sweetest bonniest loveliest dearest bless sorry forgive thank thanks",
+    word,
+  )
+}
+
+const kind_words = """
+  kind kinder kindly kindness bonnie bonny fair fairer sweet sweeter sweetly lovely dear darling
+  gentle clever wise wisest fine finer brave bravest strong strongest good best friend beautiful
+  beauty pretty handsome bright warm gold golden treasure jewel angel grace graceful generous
+  steady nimble skilful skillful queen star joy pride praise wonderful great smile smiles
+  """
+
+pub fn is_kind(word: Str) -> Bool { has_word(kind_words, word) }
+
+// Words that would be no use to throw back as a question.
+const small_words = """
+  the and but for with from into onto over under she her hers herself his him you your yours they
+  them their our has had have was were are been does did will would can could should that this
+  these those there here then than when where what who why how all any some too very just only now
+  out off down again ever always yet got goes went say says said tell told know knows saw seen
+  about like one not never nay aye yes well
+  """
+
+pub fn is_small(word: Str) -> Bool {
+  word.size < 3 or word.has('\'') or has_word(small_words, word)
+}
+
+fn has_word(list: Str, word: Str) -> Bool { list.words().any(listed => listed == word) }
+
+fn has_form(list: Str, word: Str) -> Bool { list.words().any(stem => is_form_of(word, stem)) }
+
+fn is_form_of(word: Str, stem: Str) -> Bool {
+  if word.strip_suffix("ing") is some(front) and front == stem.trim_suffix("e") { return true }
+  ending = word.strip_prefix(stem) else return false
+  match ending {
+    "" | "s" | "'s" => true
+    "d" => stem.ends_with("e")
+    "es" => stem.ends_with("s") or stem.ends_with("h")
+    "ed" | "ing" => true
+    else => false
+  }
+}
