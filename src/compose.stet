@@ -6,6 +6,7 @@ import random
 import unicode
 import ./deeds { Deed, in_first_person }
 import ./meter { Drafts }
+import ./song { Gossip }
 import ./village { Person }
 
 // The shortest line that holds a name and a deed.
@@ -15,13 +16,14 @@ pub const min_beats = 5
 // word that they throw back.
 pub type Meaning =
   | tell(Person, Deed)
-  | repeat(Person, Text?)
+  | repeat(Gossip)
   | confess(Deed)
   | volunteer(Deed)
   | unburden(Deed)
-  | deny(Text?)
-  | protest(Text?)
-  | brush_off(Text?)
+  | deny(Gossip)
+  | protest(Gossip)
+  | brush_off(Gossip)
+  | wave_away(Gossip)
   | thank
   | doubt_flattery
   | work
@@ -55,8 +57,8 @@ fn drafts(meaning: Meaning, line: Drafts) -> Drafts {
         ", and that's the truth",
         ", and thought that no one saw",
       ])
-    :repeat(about, word) => line.if_room(echo(word))
-      .then(["{about.called}, "])
+    :repeat(gossip) => line.if_room(echo(gossip))
+      .then(["{gossip.about.called}, "])
       .then([
         "tell",
         "tell us",
@@ -90,7 +92,7 @@ fn drafts(meaning: Meaning, line: Drafts) -> Drafts {
       "God forgive me, I ",
       "Here among my friends: I ",
     ]).ornament([", it's true", ", and now it's out", ", and I can laugh at last"])
-    :deny(word) => line.if_room(echo(word))
+    :deny(gossip) => line.if_room(echo(gossip))
       .then([
         "Not I",
         "Not a bit",
@@ -105,7 +107,7 @@ fn drafts(meaning: Meaning, line: Drafts) -> Drafts {
         "May my porridge burn if that is true",
       ])
       .ornament([", my dear", ", indeed", ", and that is that", ", so put that tale to bed"])
-    :protest(word) => line.if_room(echo(word))
+    :protest(gossip) => line.if_room(echo(gossip))
       .then([
         "For shame",
         "That's not so",
@@ -119,9 +121,9 @@ fn drafts(meaning: Meaning, line: Drafts) -> Drafts {
         "It isn't true, and isn't kind",
       ])
       .ornament([", I say", ", now let me be", ", and I will hear no more"])
-    :brush_off(word) => line.if_room(echo(word))
+    :brush_off(gossip) => line.if_room(echo(gossip))
       .then([
-        "Old news",
+        "Hush now",
         "Never mind",
         "Let me be",
         "Don't look at me",
@@ -134,6 +136,19 @@ fn drafts(meaning: Meaning, line: Drafts) -> Drafts {
         "That's a sprat, and I can land a whale",
       ])
       .ornament([", my dears", ", just wait", ", now listen here", ", so lend an ear to me"])
+    :wave_away(gossip) => line.if_room(echo(gossip))
+      .then([
+        "Enough",
+        "Not again",
+        "Not me again",
+        "Sing of someone else",
+        "Give a woman peace",
+        "It's someone else's turn",
+        "There are others at this cloth",
+        "Is there no one here but me",
+        "You'll wear me thinner than the tweed",
+      ])
+      .ornament([", I beg", ", for pity's sake", ", and let me get my breath"])
     :thank => line.then([
       "Bless your heart",
       "You're kind to say",
@@ -174,8 +189,8 @@ fn own_up(line: Drafts, deed: Deed, openings: [Str]) -> Drafts {
 }
 
 // Throws a word back as a question, as in "Herring? ".
-fn echo(word: Text?) -> Text {
-  heard = word else return ""
+fn echo(gossip: Gossip) -> Text {
+  heard = gossip.word else return ""
   first = heard.first_chars(1)
   "{unicode.upper(first)}{heard[first.size..]}? "
 }

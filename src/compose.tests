@@ -1,5 +1,7 @@
 import ./beats
 
+fn banter(word: Text?) -> Gossip { Gossip { about: :una, deed: none, word } }
+
 fn every_meaning() -> List<Meaning> {
   var meanings: List<Meaning> = [:thank, :doubt_flattery, :work]
   for deed in Deed.all {
@@ -8,7 +10,9 @@ fn every_meaning() -> List<Meaning> {
 
   words: List<Text?> = [none, "goat", "herring", "incomprehensibility"]
   for word in words {
-    meanings.extend([:repeat(:una, word), :deny(word), :protest(word), :brush_off(word)])
+    gossip = banter(word)
+    meanings.extend([:repeat(gossip), :deny(gossip), :protest(gossip)])
+    meanings.extend([:brush_off(gossip), :wave_away(gossip)])
   }
 
   meanings
@@ -35,5 +39,5 @@ test "a confession is in the first person" (seed: u32) {
 }
 
 test "an answer throws back the word that it heard" (seed: u32) {
-  expect sung(:deny("herring"), 8, seed).starts_with("Herring? ")
+  expect sung(:deny(banter("herring")), 8, seed).starts_with("Herring? ")
 }

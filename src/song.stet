@@ -15,6 +15,9 @@ pub data Verse {
   is_cruel: Bool = false,
 }
 
+// Gossip in the neighbors' own words for a deed.
+pub fn gossip_of(about: Person, deed: Deed) -> Gossip { Gossip { about, deed, word: deed.topic } }
+
 // A tease that's waiting for its answer.
 pub data Tease { by: Person, gossip: Gossip, is_cruel: Bool }
 
@@ -105,10 +108,17 @@ pub fn Song.due(self) -> Tease? {
   panic("only a verse puts someone on the waiting list")
 }
 
-// Counts the verses that have teased someone with this deed.
-pub fn Song.times_sung(self, about: Person, deed: Deed) -> Int {
-  @verses.count(verse => verse.teases.any(gossip => gossip.about == about and gossip.deed == deed))
+// Counts the times that its subject has owned or denied this gossip, in whatever words it came.
+pub fn Song.times_answered(self, gossip: Gossip) -> Int {
+  @verses.count(verse => {
+    verse.mentions is some(own)
+      and own.about == gossip.about
+      and own.deed == gossip.deed
+      and (own.deed is not none or own.word == gossip.word)
+  })
 }
+
+pub fn Song.lyrics(self) -> Text { @verses.map(verse => verse.words).join("\n") }
 
 pub fn Song.has_words(self, words: Str) -> Bool {
   @verses.any(verse => beats.words(verse.words) == beats.words(words))

@@ -25,7 +25,23 @@ test "someone who has answered can be teased again, and goes to the back" {
   gossip = Gossip { about: :morag, deed: :goat, word: "goat" }
   song.sing(Verse { singer: leader, words: "Morag rode the goat to town", teases: [gossip] })
   expect song.waiting == [:una, :morag]
-  expect song.times_sung(:morag, :goat) == 1 and song.times_sung(:una, :goat) == 0
+}
+
+test "a deed is answered whatever word it came by, and banter only for its own word" {
+  var song = teasing_two()
+  song.sing(Verse {
+    singer: :morag,
+    words: "Not a word will pass my lips",
+    mentions: banter(:morag),
+  })
+
+  expect song.times_answered(banter(:morag)) == 1
+  expect song.times_answered(Gossip { ..banter(:morag), word: "herring" }) == 0
+
+  gossip = Gossip { about: :una, deed: :whisky, word: "dram" }
+  song.sing(Verse { singer: leader, words: "Una likes a little dram", mentions: gossip })
+  expect song.times_answered(gossip_of(:una, :whisky)) == 1
+  expect song.times_answered(gossip_of(:morag, :whisky)) == 0
 }
 
 expect teasing_two().has_words("morag una: TELL us all!")

@@ -1,0 +1,182 @@
+// What the neighbors choose to sing. Each goes by what she knows and has heard, and by her nature.
+import random
+import ./compose { Meaning }
+import ./deeds { Deed }
+import ./mood { Barb, Feeling }
+import ./song { Gossip, Song, Tease, Verse, gossip_of, was_sung }
+import ./village { Person }
+
+// A deed is put into words only by someone who did it or saw it. Anything else is an echo of an
+// earlier verse.
+pub spec fn has_source(singer: Person, meaning: Meaning, song: Song) -> Bool {
+  match meaning {
+    :tell(about, deed) => song.village.knows(singer, about, deed)
+    :confess(deed) | :volunteer(deed) | :unburden(deed) => song.village.knows(singer, singer, deed)
+    :repeat(gossip) | :deny(gossip) | :protest(gossip) | :brush_off(gossip) | :wave_away(gossip) =>
+      was_sung(gossip, song.verses)
+    :thank | :doubt_flattery | :work => true
+  }
+}
+
+pub spec fn may_sing(singer: Person, meaning: Meaning, song: Song) -> Bool {
+  has_source(singer, meaning, song)
+    and if teased_by(meaning) is some(gossip) { not song.waiting.has(gossip.about) }
+}
+
+fn teased_by(meaning: Meaning) -> Gossip? {
+  match meaning {
+    :tell(about, deed) => gossip_of(about, deed)
+    :repeat(gossip) => gossip
+    else => none
+  }
+}
+
+fn mentioned_by(singer: Person, meaning: Meaning) -> Gossip? {
+  match meaning {
+    :confess(deed) | :volunteer(deed) | :unburden(deed) => gossip_of(singer, deed)
+    :deny(gossip) | :protest(gossip) | :brush_off(gossip) | :wave_away(gossip) => gossip
+    :tell(_, _) | :repeat(_) | :thank | :doubt_flattery | :work => none
+  }
+}
+
+// Every verse of a neighbor's comes through here.
+pub fn sing(edit song: Song, singer: Person, meaning: Meaning, edit rng: random.Rng) {
+  proved require may_sing(singer, meaning, song)
+
+  words = compose.words_for(meaning, song.beats, song.lyrics(), edit rng)
+  var teases = List<Gossip>()
+  if teased_by(meaning) is some(gossip) { teases.push(gossip) }
+
+  // allow(slow-guard): counting the finished words again is what keeps a composed verse on the beat.
+  song.sing(Verse { singer, words, teases, mentions: mentioned_by(singer, meaning) })
+}
+
+pub fn barb(song: Song, tease: Tease) -> Barb {
+  // A verse can be cruel to one woman and tell an ordinary tale of another.
+  if tease.is_cruel and tease.gossip.deed is none { return :cruelty }
+  if song.times_answered(tease.gossip) > 0 { return :old_news }
+  deed = tease.gossip.deed else return :banter
+  tale = song.village.tale(tease.gossip.about, deed) else return :invention
+  :true_tale(tale)
+}
+
+// How often in ten times she turns a tease on someone else.
+table slyness(person: Person) -> Int {
+  :kirsty => 8
+  :una    => 6
+  :effie  => 3
+  else    => 4
+}
+
+// How often in ten times she owns up, when she doesn't do that.
+table frankness(person: Person) -> Int {
+  :morag            => 9
+  :una              => 7
+  :effie or :ishbel => 4
+  else              => 5
+}
+
+pub fn wants_to_divert(singer: Person, feeling: Feeling, edit rng: random.Rng) -> Bool {
+  feeling is :tickled | :amused | :stung and rng.below(10) < slyness(singer)
+}
+
+// Chooses an answer to some gossip, for a singer who isn't turning it on someone else.
+pub fn answer(song: Song, gossip: Gossip, feeling: Feeling, edit rng: random.Rng) -> Meaning {
+  claim if was_sung(gossip, song.verses) { may_sing(gossip.about, result, song) }
+
+  singer = gossip.about
+  is_frank = rng.below(10) < frankness(singer)
+  if gossip.deed is some(deed) and song.village.knows(singer, singer, deed) {
+    if feeling is :unburdened { return :unburden(deed) }
+    if feeling is :tickled and is_frank { return :confess(deed) }
+  }
+
+  if gossip.deed is none
+      and feeling is :amused
+      and is_frank
+      and untold_deed(song, singer) is some(deed) {
+    return :volunteer(deed)
+  }
+
+  match feeling {
+    :weary | :crowded => :wave_away(gossip)
+    :slandered | :stung | :insulted => :protest(gossip)
+    else => :deny(gossip)
+  }
+}
+
+// Returns something that she's done, isn't ashamed of, and hasn't sung about yet.
+fn untold_deed(song: Song, singer: Person) -> Deed? {
+  claim if result is some(deed) { song.village.knows(singer, singer, deed) }
+
+  song.village.tales
+    .first_where(tale => {
+      tale.about == singer
+        and not tale.is_sore
+        and song.times_answered(gossip_of(singer, tale.deed)) == 0
+    })
+    .map(tale => tale.deed)
+}
+
+data Choice { meaning: Meaning, weight: Int }
+
+// Chooses a tease of one of `targets`, or returns none if the singer has nothing new on them.
+// Someone who has been hurt reaches for a sore tale.
+pub fn tease(
+  song: Song,
+  singer: Person,
+  targets: [Person],
+  is_hurt: Bool,
+  edit rng: random.Rng,
+) -> Meaning? {
+  claim if result is some(meaning) { may_sing(singer, meaning, song) }
+
+  fair_game = targets.filter(target => target != singer and not song.waiting.has(target))
+  choices = seen(song, singer, fair_game, is_hurt) + overheard(song, singer, fair_game)
+  at = try rng.weighted(choices.map(choice => F64(choice.weight)))
+  choices[at].meaning
+}
+
+fn seen(song: Song, singer: Person, targets: [Person], is_hurt: Bool) -> List<Choice> {
+  claim every choice in result {
+    choice.meaning is :tell(about, deed)
+      and targets.has(about)
+      and song.village.knows(singer, about, deed)
+  }
+
+  var choices = List<Choice>()
+  for tale in song.village.tales {
+    if targets.has(tale.about)
+        and tale.is_known_to(singer)
+        and song.times_answered(gossip_of(tale.about, tale.deed)) == 0 {
+      weight = if not tale.is_sore { 8 } else if is_hurt { 24 } else { 2 }
+      choices.push(Choice { meaning: :tell(tale.about, tale.deed), weight })
+    }
+  }
+
+  choices
+}
+
+// Gossip comes round as hearsay just once, and a cruel word never does.
+fn overheard(song: Song, singer: Person, targets: [Person]) -> List<Choice> {
+  claim every choice in result {
+    choice.meaning is :repeat(gossip)
+      and targets.has(gossip.about)
+      and was_sung(gossip, song.verses)
+  }
+
+  var choices = List<Choice>()
+  for verse in song.verses {
+    if verse.singer == singer or verse.is_cruel { continue }
+    for gossip in verse.teases {
+      if targets.has(gossip.about) and song.times_answered(gossip) == 1 {
+        choices.push(Choice {
+          meaning: :repeat(gossip),
+          weight: if singer == :una { 6 } else { 1 },
+        })
+      }
+    }
+  }
+
+  choices
+}

@@ -1,0 +1,60 @@
+import ./village { Tale, Village, leader }
+
+const goat = Tale { about: :morag, deed: :goat, is_sore: false, witnesses: [:una] }
+const cake = Tale { about: :effie, deed: :cake, is_sore: true, witnesses: [:morag] }
+const herring = Gossip { about: :morag, deed: none, word: "herring" }
+
+fn opened_with(gossip: Gossip) -> Song {
+  opening = Verse { singer: leader, words: "La la la la la la la", teases: [gossip] }
+  Song.open(Village { tales: [goat, cake] }, "Hi ro", opening)
+}
+
+fn first_barb(gossip: Gossip) -> Barb? {
+  song = opened_with(gossip)
+  song.due().map(due => barb(song, due))
+}
+
+// Returns the different answers that a hundred tries give.
+fn answers(gossip: Gossip, feeling: Feeling) -> Set<Text> {
+  song = opened_with(gossip)
+  var rng = random.new(1), found = Set<Text>()
+  for _ in 0..100 {
+    found.add("{answer(song, gossip, feeling, edit rng)}".cut('(').0)
+  }
+
+  found
+}
+
+expect first_barb(gossip_of(:morag, :goat)) == :true_tale(goat)
+expect first_barb(gossip_of(:morag, :cake)) == :invention
+expect first_barb(herring) == :banter
+
+test "she may own a true tale, and never a false one" {
+  expect answers(gossip_of(:morag, :goat), :tickled) == Set.of(["confess", "deny"])
+  expect answers(gossip_of(:morag, :cake), :amused) == Set.of(["deny"])
+}
+
+test "banter can draw out a tale, but not a sore one" {
+  expect answers(herring, :amused) == Set.of(["volunteer", "deny"])
+  expect answers(Gossip { ..herring, about: :effie }, :amused) == Set.of(["deny"])
+}
+
+test "a witness holds her tongue until its subject has answered" (seed: u32) {
+  var song = opened_with(herring), rng = random.new(seed)
+  expect tease(song, :una, [:morag], false, edit rng) is none
+
+  sing(edit song, :morag, :deny(herring), edit rng)
+  meaning = tease(song, :una, [:morag], false, edit rng)
+  expect meaning == :tell(:morag, :goat) or meaning == :repeat(herring)
+}
+
+test "someone who saw nothing can only repeat what she heard, and only once" (seed: u32) {
+  var song = opened_with(herring), rng = random.new(seed)
+  sing(edit song, :morag, :deny(herring), edit rng)
+  expect tease(song, :kirsty, Person.all, true, edit rng) == :repeat(herring)
+
+  sing(edit song, :kirsty, :repeat(herring), edit rng)
+  expect song.due().map(due => barb(song, due)) == :old_news
+  sing(edit song, :morag, :wave_away(herring), edit rng)
+  expect tease(song, :ishbel, Person.all, true, edit rng) is none
+}
