@@ -1,0 +1,192 @@
+// One waulking, from the opening line until the cloth is done or somebody leaves.
+import random
+import ./beats
+import ./compose { Meaning }
+import ./listen { Heard }
+import ./mood { Feeling, Mood }
+import ./singers
+import ./song { Song, Tease, Verse, was_sung }
+import ./village { Person, Village, leader, neighbors }
+
+// A verse does one unit of work on the cloth, and so does a laugh.
+pub const cloth_work = 60
+
+// After this many, the song comes back to the leader.
+const max_diversions = 2
+
+// Why a line of the player's wasn't sung.
+pub type Refusal =
+  | uncountable
+  | too_short
+  | off_beat(wanted: Int)
+  | owed_answer(Person)
+  | silent_refrain
+  | named_in_refrain(Person)
+
+pub type Event = sang(Verse) | felt(Person, Feeling) | sung_before | restless(Person)
+
+pub type Outcome = done | walked_out(Person)
+
+pub type Session {
+  pub readonly song: Song,
+  pub readonly moods: List<Mood>,
+  pub readonly round: Int = 1,
+  laughs: Int = 0,
+  diversions: Int = 0,  // in this round
+  events: List<Event> = [],
+  rng: random.Rng,
+}
+
+// A refrain that named a neighbor would tease her again each time that it came round.
+pub fn check_refrain(refrain: Str) {
+  if beats.count(refrain) == 0 { fail Refusal.silent_refrain }
+  if listen.named(refrain).first() is some(person) { fail Refusal.named_in_refrain(person) }
+}
+
+pub fn Session.open(village: Village, refrain: Str, line: Str, rng: random.Rng) -> Session {
+  check_refrain(refrain)
+  if not beats.is_countable(line) { fail Refusal.uncountable }
+  if beats.count(line) < compose.min_beats { fail Refusal.too_short }
+
+  heard = listen.hear(line)
+  verse = leaders_verse(line, heard)
+  song = Song.open(village, refrain, verse)
+  var session = Session { song, moods: neighbors.map(person => Mood(person)), rng }
+  session.events.push(:sang(verse))
+  session.follow(heard)
+  session
+}
+
+fn leaders_verse(line: Str, heard: Heard) -> Verse {
+  Verse { singer: leader, words: line, teases: heard.teases, is_cruel: heard.is_cruel }
+}
+
+// Sings a line of the player's, and then all that follows from it.
+pub fn Session.lead(edit self, line: Str) {
+  // A line that's refused costs nothing.
+  claim if fails { identical(self, old self) }
+
+  if not beats.is_countable(line) { fail Refusal.uncountable }
+  if beats.count(line) != @song.beats { fail Refusal.off_beat(@song.beats) }
+  heard = listen.hear(line)
+  named = heard.teases.map(gossip => gossip.about) + heard.praised
+  if named.first_where(person => @song.waiting.has(person)) is some(person) {
+    fail Refusal.owed_answer(person)
+  }
+
+  is_repeat = @song.has_words(line)
+  verse = leaders_verse(line, heard)
+  @song.sing(verse)
+  @events.push(:sang(verse))
+  if is_repeat {
+    @events.push(:sung_before)
+    @shift_all(-1)
+  }
+
+  @follow(heard)
+}
+
+fn Session.follow(edit self, heard: Heard) {
+  for person in heard.praised {
+    feeling = @moods[seat(person)].take_praise(@round)
+    @sing(person, if feeling is :warmed { :thank } else { :doubt_flattery })
+    @events.push(:felt(person, feeling))
+  }
+
+  while @song.due() is some(tease) { @answer(tease) }
+  @end_round()
+}
+
+fn Session.answer(edit self, tease: Tease) {
+  proved require was_sung(tease.gossip, @song.verses)
+
+  singer = tease.gossip.about
+  feeling = @moods[seat(singer)].take_tease(singers.barb(@song, tease), @round)
+  if feeling.raises_laugh { @laughs += 1 }
+  if feeling is :unburdened { @shift_all(1) }
+
+  diversion = @diversion(singer, feeling)
+  if diversion is some(meaning) {
+    @sing(singer, :brush_off(tease.gossip))
+    @events.push(:felt(singer, feeling))
+    @sing(singer, meaning)
+    @diversions += 1
+  } else {
+    @sing(singer, singers.answer(@song, tease.gossip, feeling, edit @rng))
+    @events.push(:felt(singer, feeling))
+  }
+}
+
+// Returns the tease that a singer will turn on someone else, if she wants to and has one.
+fn Session.diversion(edit self, singer: Person, feeling: Feeling) -> Meaning? {
+  if not @has_room_for_more() or not singers.wants_to_divert(singer, feeling, edit @rng) {
+    return none
+  }
+
+  singers.tease(@song, singer, @fair_game(), feeling is :stung, edit @rng)
+}
+
+fn Session.has_room_for_more(self) -> Bool {
+  @diversions < max_diversions and not @is_cloth_done() and @moods.all(mood => mood.is_willing())
+}
+
+// The neighbors spare anyone who is flagging, so it's never they who drive her away.
+fn Session.fair_game(self) -> List<Person> {
+  @moods
+    .filter(mood => not mood.is_flagging() and not mood.wants_rest(@round))
+    .map(mood => mood.person)
+}
+
+fn Session.sing(edit self, singer: Person, meaning: Meaning) {
+  proved require singers.may_sing(singer, meaning, @song)
+
+  singers.sing(edit @song, singer, meaning, edit @rng)
+  @moods[seat(singer)].join_in(@round)
+  @events.push(:sang(@song.verses[@song.verses.size - 1]))
+}
+
+fn Session.end_round(edit self) {
+  if @outcome() is not none { return }
+  for edit mood in @moods {
+    if mood.is_restless(@round) {
+      mood.shift(-1)
+      @events.push(:restless(mood.person))
+    }
+  }
+
+  @round += 1
+  @diversions = 0
+}
+
+fn Session.shift_all(edit self, change: Int) {
+  for edit mood in @moods { mood.shift(change) }
+}
+
+fn seat(neighbor: Person) -> Int {
+  neighbors.find(neighbor) else panic("the leader has no mood")
+}
+
+pub fn Session.work_done(self) -> Int { @song.verses.size + @laughs }
+fn Session.is_cloth_done(self) -> Bool { @work_done() >= cloth_work }
+
+// Returns none while the song goes on.
+pub fn Session.outcome(self) -> Outcome? {
+  // The song doesn't end before everyone has had her answer.
+  claim if result is not none { @song.waiting.is_empty() }
+
+  // It's won just when the cloth is done with everyone willing.
+  claim (result is some(:done))
+    == (@song.waiting.is_empty()
+      and @song.verses.size + @laughs >= cloth_work
+      and every mood in @moods { mood.will > 0 })
+
+  if not @song.waiting.is_empty() { return none }
+  if @moods.first_where(mood => not mood.is_willing()) is some(mood) {
+    return :walked_out(mood.person)
+  }
+
+  if @is_cloth_done() { :done } else { none }
+}
+
+// Returns what has happened since the last call.
+pub fn Session.take_events(edit self) -> List<Event> { replace(edit @events, []) }
