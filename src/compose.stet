@@ -115,7 +115,7 @@ fn drafts(meaning: Meaning, line: Drafts) -> Drafts {
         "No, and no more",
         "No, and shame on you",
         "That's a wicked lie",
-        "It's false, and cruel too",
+        "That's false, and hurtful too",
         "No, and I thought you my friend",
         "That's a lie, and cuts me deep",
         "It isn't true, and isn't kind",

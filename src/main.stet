@@ -1,7 +1,33 @@
-// Song Around the Cloth. So far it only counts the beats of each line that it reads.
+// Song Around the Cloth: reads the player's lines from standard input, and prints the song.
+import cli
 import io
-import ./beats
+import ./game { Game }
+import ./screen
 
-fn main() {
-  io.each_stdin_line(line => Console.print(beats.breakdown(line.utf8_lossy())))
+// Lead a work song around a table, and keep everyone willing until the cloth is done.
+data Options {
+  seed: u64?,  // the same number gives the same village, and the same answers to the same lines
+}
+
+Options is cli.Cli { seed as "--seed N" }
+
+fn play(seed: u64) {
+  var game = Game(seed), input = io.stdin()
+  Console.print(game.introduction())
+  while game.prompt() is some(prompt) {
+    Console.print("\n{prompt}")
+    typed = input.read_line() else {
+      Console.print(screen.broken_off)
+      return
+    }
+
+    for line in game.respond(typed) { Console.print(line) }
+  }
+}
+
+fn main() -> u8 {
+  options = cli.read<Options>("cloth") catch e { return cli.report(e) }
+  play(options.seed else Random.bytes(8).load_le64(0)) catch e { return io.report(2, "cloth: {e}") }
+
+  0
 }

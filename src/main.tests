@@ -1,8 +1,55 @@
 // These tests run the real main on a simulated machine.
-import server/scenarios { run_command }
+import server/scenarios { becomes_true, run_command, start_command }
 
-test "counts each line" with scenarios {
-  scenarios.run(main, autostart: false, () => {
-    expect run_command("", input: "Over the sea\n").stdout == "over(2) the(1) sea(1)\n"
+fn with_game(scene: fn()) { scenarios.run(main, autostart: false, scene) }
+
+fn transcript(input: [u8]) -> Text {
+  ran = run_command("--seed 1", input: input)
+  expect ran.exit_code == 0 and ran.stderr == ""
+  ran.stdout
+}
+
+test "a verse is followed by the refrain, just as it was typed" with scenarios {
+  with_game(() => {
+    expect transcript("Hì RI,  o-ho!\nThump the cloth along\n")
+      .contains("  Mairi   Thump the cloth along\n  All         Hì RI,  o-ho!\n")
   })
+}
+
+test "a miscounted line is explained, and not sung" with scenarios {
+  with_game(() => {
+    printed = transcript("Hi ro\nThump the cloth along\nOver the sea\n")
+    expect printed.contains("That's 4 beats, and the song has 5.\n  over(2) the(1) sea(1)\n")
+    expect not printed.contains("Mairi   Over the sea")
+  })
+}
+
+test "escape codes and broken text are never printed back" with scenarios {
+  with_game(() => {
+    printed = transcript(concat(["Hi ", [u8(27)], "[2J ro\n", [u8(255)], "\n"]))
+    expect printed.count(screen.unprintable) == 2 and not printed.contains("[2J")
+  })
+}
+
+test "the game ends when someone leaves, or when the input does" with scenarios {
+  with_game(() => {
+    expect transcript("Hi ro\nUna is a hag\nUna is a fool\nOne line too many\n")
+      .ends_with("the song is over, with a gap at the table.\n")
+    expect transcript("").ends_with("{screen.refrain_prompt}\n{screen.broken_off}\n")
+  })
+}
+
+test "each prompt is printed before its answer is read" with scenarios {
+  with_game(() => {
+    process = start_command("")
+    expect becomes_true(1s, () => process.stdout().ends_with("{screen.refrain_prompt}\n"))
+    process.type_text("Hi ro\n")
+    expect becomes_true(1s, () => process.stdout().ends_with("{screen.opening_prompt}\n"))
+    process.close_input()
+    expect process.wait_for_exit(1s) == 0
+  })
+}
+
+test "a bad seed is refused" with scenarios {
+  with_game(() => { expect run_command("--seed wool").exit_code == 2 })
 }

@@ -5,7 +5,7 @@ import ./village { Person, Tale, leader }
 pub const max_will = 10
 
 // At this will, a neighbor can laugh at her sore tale.
-const secure_will = 8
+const merry_will = 8
 
 // At this will, the others can see that she's flagging, and leave her alone.
 const low_will = 3
@@ -63,6 +63,7 @@ pub fn Mood.new(person: Person) -> Mood {
 
 pub fn Mood.is_willing(self) -> Bool { @will > 0 }
 pub fn Mood.is_flagging(self) -> Bool { @will <= low_will }
+pub fn Mood.is_merry(self) -> Bool { @will >= merry_will }
 
 pub fn Mood.is_restless(self, round: Int) -> Bool { round - @last_sang > patience(@person) }
 pub fn Mood.wants_rest(self, round: Int) -> Bool { is_within(@last_teased, rest(@person), round) }
@@ -75,7 +76,7 @@ pub fn Mood.feeling_about(self, barb: Barb, round: Int) -> Feeling {
   match barb {
     :cruelty => :insulted
     :old_news => :weary
-    :true_tale(tale) if tale.is_sore => if @will >= secure_will { :unburdened } else { :stung }
+    :true_tale(tale) if tale.is_sore => if @is_merry() { :unburdened } else { :stung }
     _ if @wants_rest(round) => :crowded
     :true_tale(_) => :tickled
     :invention if @person == :ishbel => :slandered

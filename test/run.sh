@@ -1,5 +1,11 @@
 #!/bin/sh
-# Runs the built program, $PROGRAM.
+# Plays the built program, $PROGRAM. It runs in an empty folder.
 set -e
 
-test "$(echo 'Over the sea' | "$PROGRAM")" = 'over(2) the(1) sea(1)'
+printf '%s\n' 'Hi ri ri o' 'Morag, what is in the pot' > lines
+"$PROGRAM" --seed 1 < lines > first
+grep -q '^  Morag ' first
+grep -q 'Your line, in 7 beats:' first
+
+# A seed repeats a game.
+"$PROGRAM" --seed 1 < lines | diff - first

@@ -1,0 +1,139 @@
+// Everything that the player reads, apart from the verses themselves. Each function returns whole
+// lines, with no newline after the last.
+import ./beats
+import ./compose
+import ./mood { Feeling, Will }
+import ./session { Event, Outcome, Refusal, Session, cloth_work }
+import ./song { Song, Verse }
+import ./village { Person, Village, leader, neighbors }
+
+pub const welcome = """
+  SONG AROUND THE CLOTH
+
+  A wet night in Ardvannay. A new length of tweed lies soaking on the table, and
+  six women sit down to thump it soft. You are Mairi, and you lead the song.
+  Keep all five of your neighbors willing until the cloth is done.
+  """
+
+pub const advice = """
+  Name a neighbor in a line to tease her, or add a kind word to praise her.
+  A true tale gets the best laugh, but a sore one stings unless she's merry.
+  Anyone who is left out of the song grows restless.
+  """
+
+pub const refrain_prompt = "Make up a nonsense refrain, such as \"Hi ri ri o, ho ro\":"
+
+pub const opening_prompt = """
+  Sing your opening line. Each syllable is a beat, and every verse must match it.
+  Seven or eight beats go well, as in "Thump the cloth and pass it on":
+  """
+
+pub const unprintable = "That isn't plain text, and nobody could sing it."
+pub const broken_off = "The song breaks off, and the cloth is left for another night."
+
+pub fn line_prompt(song: Song) -> Text { "Your line, in {song.beats} beats:" }
+
+// Introduces each neighbor, with what the leader has seen her do.
+pub fn acquaintance(village: Village) -> Text {
+  var lines = List<Text>()
+  for person in neighbors {
+    lines.push("{person.called} {person.nature}. You know that she")
+    for tale in village.tales {
+      if tale.about == person and tale.is_known_to(leader) {
+        lines.push("    {tale.deed.story()}{if tale.is_sore { " (a sore point)" } else { "" }}")
+      }
+    }
+  }
+
+  lines.join("\n")
+}
+
+pub fn event(happened: Event, song: Song) -> Text {
+  match happened {
+    :sang(verse) => stanza(verse, song.refrain)
+    :felt(person, feeling) => aside("{person.called} {gesture(feeling)}")
+    :sung_before => aside("They've had that verse already, and every hand slackens")
+    :restless(person) => aside("{person.called} has been left out, and glances at the door")
+  }
+}
+
+fn stanza(verse: Verse, refrain: Str) -> Text {
+  "  {verse.singer.called.pad_end(8)}{verse.words}\n  {"All".pad_end(12)}{refrain}"
+}
+
+fn aside(remark: Str) -> Text { "          ({remark}.)" }
+
+table gesture(feeling: Feeling) -> Str {
+  :tickled    => "can hardly sing for laughing"
+  :amused     => "grins, and thumps a little harder"
+  :unburdened => "has it off her chest at last, and the whole table warms"
+  :weary      => "sighs: she has answered that one before"
+  :crowded    => "has had too much of the song, too soon"
+  :slandered  => "sits up very straight: that tale was made up"
+  :stung      => "reddens: that was a sore point"
+  :insulted   => "goes white, and the laughter stops"
+  :warmed     => "glows"
+  :cloyed     => "has had praise enough for now"
+}
+
+table spirits(will: Will) -> Str {
+  0     => "leaving"
+  1     => "half out of her seat"
+  2..=3 => "flagging"
+  4..=5 => "quiet"
+  6..=7 => "willing"
+  else  => "merry"
+}
+
+const gauge_width = 30
+
+pub fn status(session: Session) -> Text {
+  done = min(session.work_done(), cloth_work) * gauge_width / cloth_work
+  moods = session.moods.map(mood => "{mood.person.called} {spirits(mood.will)}")
+  "Cloth [{"#".repeat(done)}{".".repeat(gauge_width - done)}]\n{moods.join(", ")}"
+}
+
+pub fn refusal(reason: Refusal, line: Str) -> Text {
+  counted = "That's {beats.count(line).with_noun("beat", "beats")}"
+  match reason {
+    :uncountable => "The song is in English. Use its letters, and spell out any numbers."
+    :too_short => """
+      {counted}, and it takes {compose.min_beats} to carry a name and a tale.
+        {beats.breakdown(line)}
+      """
+    :off_beat(wanted) => """
+      {counted}, and the song has {wanted}.
+        {beats.breakdown(line)}
+      An "O" adds a beat, a hyphen splits one (fi-re), and an apostrophe drops one (o'er).
+      """
+    :owed_answer(person) => "Leave {person.called} out of it until she's had her answer."
+    :silent_refrain => "A refrain needs at least one syllable to sing."
+    :named_in_refrain(person) => "{person.called} would never hear the end of it. Keep it nonsense."
+  }
+}
+
+pub fn ending(outcome: Outcome, session: Session) -> Text {
+  verses = session.song.verses.size
+  match outcome {
+    :done => """
+      The cloth is done, in {verses} verses: thick, soft, and a hand narrower than it was.
+      {parting(session)}
+      """
+    :walked_out(person) => """
+      {person.called} lets go of the cloth, takes her shawl, and goes out into the rain.
+      After {verses} verses the song is over, with a gap at the table.
+      """
+  }
+}
+
+fn parting(session: Session) -> Text {
+  if session.moods.all(mood => mood.is_merry()) {
+    return "Nobody will go home. They'll be singing this one in Ardvannay for years."
+  }
+
+  if session.moods.first_where(mood => mood.is_flagging()) is some(mood) {
+    return "You clap it and roll it, but {mood.person.called} doesn't stay for tea."
+  }
+
+  "You clap it and roll it, and everyone stays for tea."
+}
