@@ -29,6 +29,21 @@ pub fn hear(line: Str) -> Heard {
   heard
 }
 
+pub type Plea = confession | denial
+
+// Hears a line as the answer to a tease. Returns none if it says neither yes nor no.
+pub fn plea(line: Str) -> Plea? {
+  words = beats.words(line)
+  first = try words.find_where(word => vocabulary.is_yes(word) or vocabulary.is_no(word))
+  is_no = vocabulary.is_no(words[first])
+  noes = words[first..].first_items(3).count(word => vocabulary.is_no(word))
+
+  // "I did not" is a denial, and "I can't deny it" is a confession.
+  if words[first] == "did" and noes > 0 { return :denial }
+  if is_no and words[first + 1..].first_items(1).has("deny") { return :confession }
+  if is_no { :denial } else { :confession }
+}
+
 // Returns the neighbors whom a line names, in order.
 pub fn named(line: Str) -> List<Person> { clauses(beats.words(line)).map(((about, _)) => about) }
 

@@ -22,6 +22,14 @@ expect hear("We all love our Una") == Heard { praised: [:una] }
 expect named("Mairi is unable, and lunar") == []
 expect named("Una, Effie and Una again") == [:una, :effie]
 
+expect plea("Aye, and I'm not sorry") == :confession
+expect plea("I did, I did") == :confession
+expect plea("I'll not deny it") == :confession
+expect plea("I did not") == :denial
+expect plea("That isn't true") == :denial
+expect plea("No, no, never") == :denial
+expect plea("What a fine night it is") is none
+
 test "each of two neighbors gets her own part of the line, or else shares it" {
   expect hear("Morag drinks and Una snores").teases.map(gossip => gossip.deed)
     == [some(:whisky), some(:snore)]

@@ -31,16 +31,22 @@ pub const opening_prompt = """
 pub const unprintable = "That isn't plain text, and nobody could sing it."
 pub const broken_off = "The song breaks off, and the cloth is left for another night."
 
-pub fn line_prompt(song: Song) -> Text { "Your line, in {song.beats} beats:" }
+pub fn line_prompt(song: Song) -> Text {
+  tease = song.due() else return "Your line, in {song.beats} beats:"
+  "{tease.by.called} means you! Confess, deny it or name someone else, in {song.beats} beats:"
+}
 
-// Introduces each neighbor, with what the leader has seen her do.
+// Introduces each woman, with what the leader has seen her do.
 pub fn acquaintance(village: Village) -> Text {
   var lines = List<Text>()
-  for person in neighbors {
-    lines.push("{person.called} {person.nature}. You know that she")
+  for person in neighbors + [leader] {
+    who = if person == leader { "you" } else { "she" }
+    lines.push("{person.called} {person.nature}. You know that {who}")
     for tale in village.tales {
       if tale.about == person and tale.is_known_to(leader) {
-        lines.push("    {tale.deed.story()}{if tale.is_sore { " (a sore point)" } else { "" }}")
+        story =
+          tale.deed.story().replace(" her ", if person == leader { " your " } else { " her " })
+        lines.push("    {story}{if tale.is_sore { " (a sore point)" } else { "" }}")
       }
     }
   }
@@ -52,6 +58,8 @@ pub fn event(happened: Event, song: Song) -> Text {
   match happened {
     :sang(verse) => stanza(verse, song.refrain)
     :felt(person, feeling) => aside("{person.called} {gesture(feeling)}")
+    :owned_up => aside("The table roars, and likes you the better for it")
+    :disbelieved(person) => aside("{person.called} saw it with her own eyes, and sniffs")
     :sung_before => aside("They've had that verse already, and every hand slackens")
     :restless(person) => aside("{person.called} has been left out, and glances at the door")
   }

@@ -14,6 +14,9 @@ pub const cloth_work = 60
 // After this many, the song comes back to the leader.
 const max_diversions = 2
 
+// The neighbors leave this many rounds between teasings of the leader.
+const leaders_rest = 2
+
 // Why a line of the player's wasn't sung.
 pub type Refusal =
   | uncountable
@@ -23,7 +26,13 @@ pub type Refusal =
   | silent_refrain
   | named_in_refrain(Person)
 
-pub type Event = sang(Verse) | felt(Person, Feeling) | sung_before | restless(Person)
+pub type Event =
+  | sang(Verse)
+  | felt(Person, Feeling)
+  | sung_before
+  | restless(Person)
+  | owned_up
+  | disbelieved(Person)
 
 pub type Outcome = done | walked_out(Person)
 
@@ -33,6 +42,7 @@ pub type Session {
   pub readonly round: Int = 1,
   laughs: Int = 0,
   diversions: Int = 0,  // in this round
+  leader_last_teased: Int = 0,
   events: List<Event> = [],
   rng: random.Rng,
 }
@@ -61,7 +71,8 @@ fn leaders_verse(line: Str, heard: Heard) -> Verse {
   Verse { singer: leader, words: line, teases: heard.teases, is_cruel: heard.is_cruel }
 }
 
-// Sings a line of the player's, and then all that follows from it.
+// Sings a line of the player's, and all that follows until it's her turn again. If she has been
+// teased, the line is her answer.
 pub fn Session.lead(edit self, line: Str) {
   // A line that's refused costs nothing.
   claim if fails { identical(self, old self) }
@@ -74,16 +85,38 @@ pub fn Session.lead(edit self, line: Str) {
     fail Refusal.owed_answer(person)
   }
 
-  is_repeat = @song.has_words(line)
-  verse = leaders_verse(line, heard)
+  is_repeat = @song.has_led(line)
+  owed = @song.due()
+  verse = Verse { ..leaders_verse(line, heard), mentions: owed.map(tease => tease.gossip) }
+  is_news = owed is some(tease) and @song.times_answered(tease.gossip) == 0
   @song.sing(verse)
   @events.push(:sang(verse))
+  if owed is some(tease) {
+    @leader_last_teased = @round
+    if is_news and listen.plea(line) is some(plea) { @weigh_plea(plea, tease.by) }
+  }
+
   if is_repeat {
     @events.push(:sung_before)
     @shift_all(-1)
   }
 
   @follow(heard)
+}
+
+// Fresh gossip about the leader always comes from a witness, so it's true.
+fn Session.weigh_plea(edit self, plea: listen.Plea, witness: Person) {
+  match plea {
+    :confession => {
+      @laughs += 1
+      @shift_all(1)
+      @events.push(:owned_up)
+    }
+    :denial => {
+      @moods[seat(witness)].shift(-1)
+      @events.push(:disbelieved(witness))
+    }
+  }
 }
 
 fn Session.follow(edit self, heard: Heard) {
@@ -93,7 +126,11 @@ fn Session.follow(edit self, heard: Heard) {
     @events.push(:felt(person, feeling))
   }
 
-  while @song.due() is some(tease) { @answer(tease) }
+  while @song.due() is some(tease) {
+    if tease.gossip.about == leader { return }
+    @answer(tease)
+  }
+
   @end_round()
 }
 
@@ -132,9 +169,11 @@ fn Session.has_room_for_more(self) -> Bool {
 
 // The neighbors spare anyone who is flagging, so it's never they who drive her away.
 fn Session.fair_game(self) -> List<Person> {
-  @moods
+  var people = @moods
     .filter(mood => not mood.is_flagging() and not mood.wants_rest(@round))
     .map(mood => mood.person)
+  if @round - @leader_last_teased > leaders_rest { people.push(leader) }
+  people
 }
 
 fn Session.sing(edit self, singer: Person, meaning: Meaning) {

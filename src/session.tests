@@ -65,3 +65,50 @@ test "a song about nobody loses Morag first" {
 
   expect session.outcome() == :walked_out(:morag)
 }
+
+// Kirsty has only the leader to divert to, and Una is named after her.
+fn leader_teased() -> Session {
+  village = Village {
+    tales: [Tale { about: leader, deed: :pipe, is_sore: false, witnesses: [:kirsty] }],
+  }
+
+  for seed in 0..20 {
+    var session = Session.open(village, "Hi ro", "Morag is so kind", random.new(seed))
+    session.lead("Effie is so kind")
+    session.lead("Kirsty, Una, well?")
+    if session.song.waiting == [leader] { return session }
+  }
+
+  panic("Kirsty never diverted")
+}
+
+test "the song waits for the leader's answer, and she isn't teased meanwhile" {
+  session = leader_teased()
+  expect session.round == 3 and session.outcome() is none
+  expect session.song.verses.count(verse => verse.teases.any(it => it.about == leader)) == 1
+}
+
+test "the leader's confession cheers the table, and her denial annoys the witness" {
+  var evading = leader_teased(), confessing = leader_teased(), denying = leader_teased()
+  evading.lead("What a night it is")
+  confessing.lead("Aye, I smoked a pipe")
+  denying.lead("Never in my life")
+  expect evading.wills() == [7, 8, 5, 7, 7]
+  expect confessing.wills() == [8, 9, 6, 8, 8]
+  expect denying.wills() == [7, 8, 5, 6, 7]
+  expect denying.round == 4 and denying.song.waiting == []
+}
+
+test "the leader can divert, but not to someone who is owed an answer" {
+  var session = leader_teased()
+  session.song.sing(Verse {
+    singer: :morag,
+    words: "Una, tell us more",
+    teases: [session.song.verses[4].teases[1]],
+  })
+
+  expect session.lead("Una, what of you?") fails Refusal.owed_answer(:una)
+  expect session.lead("Una is so kind") fails Refusal.owed_answer(:una)
+  session.lead("Ishbel, what of you?")
+  expect session.singers().last_items(3) == [leader, :una, :ishbel]
+}

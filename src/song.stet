@@ -120,6 +120,7 @@ pub fn Song.times_answered(self, gossip: Gossip) -> Int {
 
 pub fn Song.lyrics(self) -> Text { @verses.map(verse => verse.words).join("\n") }
 
-pub fn Song.has_words(self, words: Str) -> Bool {
-  @verses.any(verse => beats.words(verse.words) == beats.words(words))
+// Whether the leader has sung these words before. She's free to borrow a neighbor's.
+pub fn Song.has_led(self, words: Str) -> Bool {
+  @verses.any(verse => verse.singer == leader and beats.words(verse.words) == beats.words(words))
 }

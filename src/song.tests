@@ -44,5 +44,5 @@ test "a deed is answered whatever word it came by, and banter only for its own w
   expect song.times_answered(gossip_of(:morag, :whisky)) == 0
 }
 
-expect teasing_two().has_words("morag una: TELL us all!")
-expect not teasing_two().has_words("Morag, Una, tell us more")
+expect teasing_two().has_led("morag una: TELL us all!")
+expect not teasing_two().has_led("Morag, Una, tell us more")

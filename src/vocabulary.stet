@@ -49,6 +49,12 @@ const kind_words = """
 
 pub fn is_kind(word: Str) -> Bool { has_word(kind_words, word) }
 
+pub fn is_yes(word: Str) -> Bool { has_word("aye ay yes true did confess admit guilty", word) }
+
+pub fn is_no(word: Str) -> Bool {
+  has_word("no not never nay lie lies false deny", word) or word.ends_with("n't")
+}
+
 // Words that would be no use to throw back as a question.
 const small_words = """
   the and but for with from into onto over under she her hers herself his him you your yours they
