@@ -4,7 +4,7 @@
 // a weak beat, and one that trails after starts on a weak beat.
 import random
 import unicode
-import ./deeds { Deed, in_first_person }
+import ./deeds { Deed, reworded }
 import ./meter { Drafts }
 import ./song { Gossip }
 import ./village { Person }
@@ -16,6 +16,7 @@ pub const min_beats = 5
 // word that they throw back.
 pub type Meaning =
   | tell(Person, Deed)
+  | vouch(Person, Deed)
   | repeat(Gossip)
   | confess(Deed)
   | volunteer(Deed)
@@ -57,6 +58,18 @@ fn drafts(meaning: Meaning, line: Drafts) -> Drafts {
         ", and that's the truth",
         ", and thought that no one saw",
       ])
+    :vouch(about, deed) => line
+      .then(["{about.called}, "])
+      .then([
+        "I was there",
+        "I saw you myself",
+        "that's a fib, I saw",
+        "these two eyes saw you",
+        "don't you fib, for I was there",
+        "I was just behind the wall",
+      ])
+      .if_room(": you {reworded(deed.phrases()[0], "your")}")
+      .ornament([", you did", ", my dear", ", as plain as day"])
     :repeat(gossip) => line.if_room(echo(gossip))
       .then(["{gossip.about.called}, "])
       .then([
@@ -184,7 +197,7 @@ fn drafts(meaning: Meaning, line: Drafts) -> Drafts {
 }
 
 fn own_up(line: Drafts, deed: Deed, openings: [Str]) -> Drafts {
-  phrases = deed.phrases().map(phrase => in_first_person(phrase))
+  phrases = deed.phrases().map(phrase => reworded(phrase, "my"))
   line.then(openings).then(phrases.map(phrase => phrase[..]))
 }
 

@@ -6,6 +6,7 @@ fn every_meaning() -> List<Meaning> {
   var meanings: List<Meaning> = [:thank, :doubt_flattery, :work]
   for deed in Deed.all {
     meanings.extend([:tell(:morag, deed), :confess(deed), :volunteer(deed), :unburden(deed)])
+    meanings.push(:vouch(:morag, deed))
   }
 
   words: List<Text?> = [none, "goat", "herring", "incomprehensibility"]

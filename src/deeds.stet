@@ -142,5 +142,5 @@ fn wordings(deed: Deed) -> Str {
   }
 }
 
-// Rewords a phrase for the woman who did the deed.
-pub fn in_first_person(phrase: Str) -> Text { phrase.replace(" her ", " my ") }
+// Rewords a phrase to follow "I" or "you", given "my" or "your".
+pub fn reworded(phrase: Str, possessive: Str) -> Text { phrase.replace(" her ", " {possessive} ") }

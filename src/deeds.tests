@@ -5,4 +5,4 @@ test "every deed can be sung in three, five, seven and nine beats" {
   expect each(Deed.all).phrases().map(phrase => beats.count(phrase)) == [3, 5, 7, 9]
 }
 
-expect in_first_person("sank her father's boat") == "sank my father's boat"
+expect reworded("sank her father's boat", "my") == "sank my father's boat"

@@ -16,6 +16,7 @@ pub table Feeling | change: Int | raises_laugh: Bool {
   tickled         | 2           | true   // by a true tale
   amused          | 1           | true   // by banter, or by something made up
   unburdened      | 2           | true   // of her sore tale, among friends
+  caught          | 0           | true   // in a false denial
   weary           | -1          | false  // of a tale that she has already answered
   crowded         | -2          | false  // by being teased again so soon
   slandered       | -2          | false  // by something made up
@@ -26,7 +27,7 @@ pub table Feeling | change: Int | raises_laugh: Bool {
 }
 
 // What a tease amounts to, for the woman who hears it.
-pub type Barb = banter | invention | true_tale(Tale) | old_news | cruelty
+pub type Barb = banter | invention | true_tale(Tale) | testimony | old_news | cruelty
 
 pub type Mood {
   pub readonly person: Person,
@@ -75,6 +76,7 @@ fn is_within(last: Int?, rounds: Int, round: Int) -> Bool {
 pub fn Mood.feeling_about(self, barb: Barb, round: Int) -> Feeling {
   match barb {
     :cruelty => :insulted
+    :testimony => :caught
     :old_news => :weary
     :true_tale(tale) if tale.is_sore => if @is_merry() { :unburdened } else { :stung }
     _ if @wants_rest(round) => :crowded

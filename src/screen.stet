@@ -2,6 +2,7 @@
 // lines, with no newline after the last.
 import ./beats
 import ./compose
+import ./deeds
 import ./mood { Feeling, Will }
 import ./session { Event, Outcome, Refusal, Session, cloth_work }
 import ./song { Song, Verse }
@@ -40,12 +41,11 @@ pub fn line_prompt(song: Song) -> Text {
 pub fn acquaintance(village: Village) -> Text {
   var lines = List<Text>()
   for person in neighbors + [leader] {
-    who = if person == leader { "you" } else { "she" }
+    (who, possessive) = if person == leader { ("you", "your") } else { ("she", "her") }
     lines.push("{person.called} {person.nature}. You know that {who}")
     for tale in village.tales {
       if tale.about == person and tale.is_known_to(leader) {
-        story =
-          tale.deed.story().replace(" her ", if person == leader { " your " } else { " her " })
+        story = deeds.reworded(tale.deed.story(), possessive)
         lines.push("    {story}{if tale.is_sore { " (a sore point)" } else { "" }}")
       }
     }
@@ -75,6 +75,7 @@ table gesture(feeling: Feeling) -> Str {
   :tickled    => "can hardly sing for laughing"
   :amused     => "grins, and thumps a little harder"
   :unburdened => "has it off her chest at last, and the whole table warms"
+  :caught     => "is caught out, and laughs as loud as anyone"
   :weary      => "sighs: she has answered that one before"
   :crowded    => "has had too much of the song, too soon"
   :slandered  => "sits up very straight: that tale was made up"

@@ -5,13 +5,13 @@ import ./compose { Meaning }
 import ./listen { Heard }
 import ./mood { Feeling, Mood }
 import ./singers
-import ./song { Song, Tease, Verse, was_sung }
+import ./song { Gossip, Manner, Song, Tease, Verse, was_sung }
 import ./village { Person, Village, leader, neighbors }
 
 // A verse does one unit of work on the cloth, and so does a laugh.
 pub const cloth_work = 60
 
-// After this many, the song comes back to the leader.
+// After this many diversions and challenges, the song comes back to the leader.
 const max_diversions = 2
 
 // The neighbors leave this many rounds between teasings of the leader.
@@ -68,7 +68,8 @@ pub fn Session.open(village: Village, refrain: Str, line: Str, rng: random.Rng) 
 }
 
 fn leaders_verse(line: Str, heard: Heard) -> Verse {
-  Verse { singer: leader, words: line, teases: heard.teases, is_cruel: heard.is_cruel }
+  manner = if heard.is_cruel { Manner.cruel } else { Manner.playful }
+  Verse { singer: leader, words: line, teases: heard.teases, manner }
 }
 
 // Sings a line of the player's, and all that follows until it's her turn again. If she has been
@@ -142,20 +143,40 @@ fn Session.answer(edit self, tease: Tease) {
   if feeling.raises_laugh { @laughs += 1 }
   if feeling is :unburdened { @shift_all(1) }
 
-  diversion = @diversion(singer, feeling)
-  if diversion is some(meaning) {
-    @sing(singer, :brush_off(tease.gossip))
-    @events.push(:felt(singer, feeling))
-    @sing(singer, meaning)
-    @diversions += 1
+  if @diversion(singer, feeling) is some(meaning) {
+    @divert(tease.gossip, feeling, meaning)
   } else {
-    @sing(singer, singers.answer(@song, tease.gossip, feeling, edit @rng))
+    answer = singers.answer(@song, tease.gossip, feeling, edit @rng)
+    @sing(singer, answer)
     @events.push(:felt(singer, feeling))
+    if feeling is :tickled and answer is :deny(gossip) { @challenge(gossip) }
   }
+}
+
+// A diversion takes two verses: one to brush off the gossip, and one to tease someone else.
+fn Session.divert(edit self, gossip: Gossip, feeling: Feeling, tease: Meaning) {
+  proved require was_sung(gossip, @song.verses) and singers.may_sing(gossip.about, tease, @song)
+
+  @sing(gossip.about, :brush_off(gossip))
+  @events.push(:felt(gossip.about, feeling))
+  @sing(gossip.about, tease)
+  @diversions += 1
+}
+
+// When a harmless true tale has been denied, someone who saw it may speak up.
+fn Session.challenge(edit self, denied: Gossip) {
+  deed = denied.deed else return
+  if not @has_room_for_more() or @rng.below(3) == 0 { return }
+  witness = singers.witness(@song, denied.about, deed, neighbors) else return
+  @sing(witness, :vouch(denied.about, deed))
+  @diversions += 1
 }
 
 // Returns the tease that a singer will turn on someone else, if she wants to and has one.
 fn Session.diversion(edit self, singer: Person, feeling: Feeling) -> Meaning? {
+  claim identical(@song, old @song)
+  claim if result is some(meaning) { singers.may_sing(singer, meaning, @song) }
+
   if not @has_room_for_more() or not singers.wants_to_divert(singer, feeling, edit @rng) {
     return none
   }

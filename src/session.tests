@@ -112,3 +112,21 @@ test "the leader can divert, but not to someone who is owed an answer" {
   session.lead("Ishbel, what of you?")
   expect session.singers().last_items(3) == [leader, :una, :ishbel]
 }
+
+test "a denial can bring out a witness, and then a confession" {
+  village = Village {
+    tales: [Tale { about: :effie, deed: :goat, is_sore: false, witnesses: [:ishbel] }],
+  }
+
+  var challenges = 0
+  for seed in 0..20 {
+    session = Session.open(village, "Hi ro", "Effie rode a goat", random.new(seed))
+    if session.song.verses.size > 2 {
+      expect session.singers() == [leader, :effie, :ishbel, :effie]
+      expect session.song.verses[3].words.ends_with("I rode a goat")
+      challenges += 1
+    }
+  }
+
+  expect challenges > 0
+}

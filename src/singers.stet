@@ -3,14 +3,14 @@ import random
 import ./compose { Meaning }
 import ./deeds { Deed }
 import ./mood { Barb, Feeling }
-import ./song { Gossip, Song, Tease, Verse, gossip_of, was_sung }
+import ./song { Gossip, Manner, Song, Tease, Verse, gossip_of, was_sung }
 import ./village { Person }
 
 // A deed is put into words only by someone who did it or saw it. Anything else is an echo of an
 // earlier verse.
 pub spec fn has_source(singer: Person, meaning: Meaning, song: Song) -> Bool {
   match meaning {
-    :tell(about, deed) => song.village.knows(singer, about, deed)
+    :tell(about, deed) | :vouch(about, deed) => song.village.knows(singer, about, deed)
     :confess(deed) | :volunteer(deed) | :unburden(deed) => song.village.knows(singer, singer, deed)
     :repeat(gossip) | :deny(gossip) | :protest(gossip) | :brush_off(gossip) | :wave_away(gossip) =>
       was_sung(gossip, song.verses)
@@ -25,7 +25,7 @@ pub spec fn may_sing(singer: Person, meaning: Meaning, song: Song) -> Bool {
 
 fn teased_by(meaning: Meaning) -> Gossip? {
   match meaning {
-    :tell(about, deed) => gossip_of(about, deed)
+    :tell(about, deed) | :vouch(about, deed) => gossip_of(about, deed)
     :repeat(gossip) => gossip
     else => none
   }
@@ -35,7 +35,7 @@ fn mentioned_by(singer: Person, meaning: Meaning) -> Gossip? {
   match meaning {
     :confess(deed) | :volunteer(deed) | :unburden(deed) => gossip_of(singer, deed)
     :deny(gossip) | :protest(gossip) | :brush_off(gossip) | :wave_away(gossip) => gossip
-    :tell(_, _) | :repeat(_) | :thank | :doubt_flattery | :work => none
+    :tell(_, _) | :vouch(_, _) | :repeat(_) | :thank | :doubt_flattery | :work => none
   }
 }
 
@@ -47,13 +47,16 @@ pub fn sing(edit song: Song, singer: Person, meaning: Meaning, edit rng: random.
   var teases = List<Gossip>()
   if teased_by(meaning) is some(gossip) { teases.push(gossip) }
 
+  manner = if meaning is :vouch(_, _) { Manner.eyewitness } else { Manner.playful }
+
   // allow(slow-guard): counting the finished words again is what keeps a composed verse on the beat.
-  song.sing(Verse { singer, words, teases, mentions: mentioned_by(singer, meaning) })
+  song.sing(Verse { singer, words, teases, mentions: mentioned_by(singer, meaning), manner })
 }
 
 pub fn barb(song: Song, tease: Tease) -> Barb {
   // A verse can be cruel to one woman and tell an ordinary tale of another.
-  if tease.is_cruel and tease.gossip.deed is none { return :cruelty }
+  if tease.manner is :cruel and tease.gossip.deed is none { return :cruelty }
+  if tease.manner is :eyewitness { return :testimony }
   if song.times_answered(tease.gossip) > 0 { return :old_news }
   deed = tease.gossip.deed else return :banter
   tale = song.village.tale(tease.gossip.about, deed) else return :invention
@@ -88,7 +91,7 @@ pub fn answer(song: Song, gossip: Gossip, feeling: Feeling, edit rng: random.Rng
   is_frank = rng.below(10) < frankness(singer)
   if gossip.deed is some(deed) and song.village.knows(singer, singer, deed) {
     if feeling is :unburdened { return :unburden(deed) }
-    if feeling is :tickled and is_frank { return :confess(deed) }
+    if feeling is :caught or (feeling is :tickled and is_frank) { return :confess(deed) }
   }
 
   if gossip.deed is none
@@ -116,6 +119,16 @@ fn untold_deed(song: Song, singer: Person) -> Deed? {
         and song.times_answered(gossip_of(singer, tale.deed)) == 0
     })
     .map(tale => tale.deed)
+}
+
+// Returns one of `listeners` who saw what has just been denied, and is free to say so.
+pub fn witness(song: Song, about: Person, deed: Deed, listeners: [Person]) -> Person? {
+  claim if result is some(person) { may_sing(person, :vouch(about, deed), song) }
+
+  if song.waiting.has(about) { return none }
+  listeners.first_where(person => {
+    person != about and not song.waiting.has(person) and song.village.knows(person, about, deed)
+  })
 }
 
 data Choice { meaning: Meaning, weight: Int }
@@ -167,7 +180,7 @@ fn overheard(song: Song, singer: Person, targets: [Person]) -> List<Choice> {
 
   var choices = List<Choice>()
   for verse in song.verses {
-    if verse.singer == singer or verse.is_cruel { continue }
+    if verse.singer == singer or verse.manner is :cruel { continue }
     for gossip in verse.teases {
       if targets.has(gossip.about) and song.times_answered(gossip) == 1 {
         choices.push(Choice {

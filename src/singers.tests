@@ -34,6 +34,20 @@ test "she may own a true tale, and never a false one" {
   expect answers(gossip_of(:morag, :cake), :amused) == Set.of(["deny"])
 }
 
+test "only a witness can challenge a denial, and then there's nothing for it but to confess" {
+  gossip = gossip_of(:morag, :goat)
+  var song = opened_with(gossip), rng = random.new(1)
+  expect witness(song, :morag, :goat, Person.all) is none
+
+  sing(edit song, :morag, :deny(gossip), edit rng)
+  expect witness(song, :morag, :goat, Person.all) == :una
+  expect witness(song, :morag, :goat, [:morag, :effie]) is none
+
+  sing(edit song, :una, :vouch(:morag, :goat), edit rng)
+  expect song.due().map(due => barb(song, due)) == :testimony
+  expect answers(gossip, :caught) == Set.of(["confess"])
+}
+
 test "banter can draw out a tale, but not a sore one" {
   expect answers(herring, :amused) == Set.of(["volunteer", "deny"])
   expect answers(Gossip { ..herring, about: :effie }, :amused) == Set.of(["deny"])

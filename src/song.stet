@@ -7,19 +7,21 @@ import ./village { Person, Village, leader }
 // is the one that an answer can throw back.
 pub data Gossip { about: Person, deed: Deed?, word: Text? }
 
+pub type Manner = playful | cruel | eyewitness
+
 pub data Verse {
   singer: Person,
   words: Text,
   teases: List<Gossip> = [],  // Each woman in here is owed an answering verse.
   mentions: Gossip? = none,   // What the singer says about herself, to own it or to deny it.
-  is_cruel: Bool = false,
+  manner: Manner = :playful,
 }
 
 // Gossip in the neighbors' own words for a deed.
 pub fn gossip_of(about: Person, deed: Deed) -> Gossip { Gossip { about, deed, word: deed.topic } }
 
 // A tease that's waiting for its answer.
-pub data Tease { by: Person, gossip: Gossip, is_cruel: Bool }
+pub data Tease { by: Person, gossip: Gossip, manner: Manner }
 
 pub type Song {
   pub readonly village: Village,
@@ -101,7 +103,7 @@ pub fn Song.due(self) -> Tease? {
   person = try @waiting.first()
   for verse in reverse @verses {
     if verse.teases.first_where(gossip => gossip.about == person) is some(gossip) {
-      return Tease { by: verse.singer, gossip, is_cruel: verse.is_cruel }
+      return Tease { by: verse.singer, gossip, manner: verse.manner }
     }
   }
 

@@ -10,7 +10,7 @@ expect teasing_two().beats == 7
 
 test "those who are teased answer in the order that they were named" {
   var song = teasing_two()
-  expect song.due() == Tease { by: leader, gossip: banter(:morag), is_cruel: false }
+  expect song.due() == Tease { by: leader, gossip: banter(:morag), manner: :playful }
 
   song.sing(Verse { singer: :morag, words: "Not a word will pass my lips" })
   expect song.waiting == [:una]
