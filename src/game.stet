@@ -7,6 +7,8 @@ import ./village { Village }
 
 type Stage = wants_refrain | wants_opening(refrain: Text) | singing(Session) | over
 
+type Command = help | who | pass | quit
+
 pub type Game { village: Village, rng: random.Rng, stage: Stage = :wants_refrain }
 
 pub fn Game.new(seed: u64) -> Game {
@@ -16,7 +18,7 @@ pub fn Game.new(seed: u64) -> Game {
 }
 
 pub fn Game.introduction(self) -> Text {
-  "{screen.welcome}\n\n{screen.acquaintance(@village)}\n\n{screen.advice}"
+  "{screen.welcome}\n\n{screen.acquaintance(@village, none)}\n\n{screen.advice}"
 }
 
 // Returns what to ask the player for, or none if the game is over.
@@ -34,9 +36,31 @@ pub fn Game.respond(edit self, typed: [u8]) -> List<Text> {
   line = unicode.trim(text)
   if line.char_list().any(c => c != '\t' and c.is_unsafe_to_print()) { return [screen.unprintable] }
   if line.is_empty() { return [] }
+  if line.strip_prefix("/") is some(name) {
+    return @obey(Command.from_name(name.lower_ascii()) else :help)
+  }
 
   @take_line(line) catch reason { return [screen.refusal(reason, line)] }
   @tell()
+}
+
+fn Game.obey(edit self, command: Command) -> List<Text> {
+  match command {
+    :help => [screen.help]
+    :who => {
+      :singing(waulking) = @stage else return [screen.acquaintance(@village, none)]
+      [screen.acquaintance(@village, waulking.song), "", screen.status(waulking)]
+    }
+    :pass => {
+      :singing(waulking) = edit @stage else return [screen.not_begun]
+      waulking.pass() catch reason { return [screen.refusal(reason, "")] }
+      @tell()
+    }
+    :quit => {
+      @stage = :over
+      [screen.broken_off]
+    }
+  }
 }
 
 fn Game.take_line(edit self, line: Str) {

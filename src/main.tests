@@ -50,6 +50,16 @@ test "each prompt is printed before its answer is read" with scenarios {
   })
 }
 
+test "commands are obeyed, and never sung" with scenarios {
+  with_game(() => {
+    printed = transcript("/pass\n/what\nHi ro\n/WHO\nThump the cloth along\n/pass\n/quit\nUna\n")
+    expect printed.contains(screen.not_begun) and printed.contains(screen.help)
+    expect printed.count("Morag is bold") == 2
+    expect printed.contains("\n  Morag   ") and not printed.contains("Mairi   /")
+    expect printed.ends_with("beats:\n{screen.broken_off}\n") and not printed.contains("That's 2")
+  })
+}
+
 test "a bad seed is refused" with scenarios {
   with_game(() => { expect run_command("--seed wool").exit_code == 2 })
 }

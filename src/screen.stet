@@ -5,7 +5,7 @@ import ./compose
 import ./deeds
 import ./mood { Feeling, Will }
 import ./session { Event, Outcome, Refusal, Session, cloth_work }
-import ./song { Song, Verse }
+import ./song { Song, Verse, gossip_of }
 import ./village { Person, Village, leader, neighbors }
 
 pub const welcome = """
@@ -19,8 +19,21 @@ pub const welcome = """
 pub const advice = """
   Name a neighbor in a line to tease her, or add a kind word to praise her.
   A true tale gets the best laugh, but a sore one stings unless she's merry.
-  Anyone who is left out of the song grows restless.
+  Anyone who is left out of the song grows restless. Type /help for more.
   """
+
+pub const help = """
+  Type a line, and it's sung. Each syllable is one beat.
+    To tease a neighbor, name her. Use a tale that you know, or make one up.
+    To praise her, use a word such as kind, bonnie, clever or finest.
+    If you're teased, confess (aye, yes), deny it (no, never) or name someone else.
+
+    /who   shows who's at the table, what you know, and how they all feel
+    /pass  lets the next woman lead a verse
+    /quit  ends the song
+  """
+
+pub const not_begun = "The song hasn't begun yet."
 
 pub const refrain_prompt = "Make up a nonsense refrain, such as \"Hi ri ri o, ho ro\":"
 
@@ -38,7 +51,7 @@ pub fn line_prompt(song: Song) -> Text {
 }
 
 // Introduces each woman, with what the leader has seen her do.
-pub fn acquaintance(village: Village) -> Text {
+pub fn acquaintance(village: Village, song: read Song?) -> Text {
   var lines = List<Text>()
   for person in neighbors + [leader] {
     (who, possessive) = if person == leader { ("you", "your") } else { ("she", "her") }
@@ -46,7 +59,9 @@ pub fn acquaintance(village: Village) -> Text {
     for tale in village.tales {
       if tale.about == person and tale.is_known_to(leader) {
         story = deeds.reworded(tale.deed.story(), possessive)
-        lines.push("    {story}{if tale.is_sore { " (a sore point)" } else { "" }}")
+        is_sung = song is some(sung) and sung.times_answered(gossip_of(person, tale.deed)) > 0
+        note = if is_sung { " (sung)" } else if tale.is_sore { " (a sore point)" } else { "" }
+        lines.push("    {story}{note}")
       }
     }
   }
@@ -58,6 +73,7 @@ pub fn event(happened: Event, song: Song) -> Text {
   match happened {
     :sang(verse) => stanza(verse, song.refrain)
     :felt(person, feeling) => aside("{person.called} {gesture(feeling)}")
+    :leaderless => aside("Passing again? They wonder who is leading this song")
     :owned_up => aside("The table roars, and likes you the better for it")
     :disbelieved(person) => aside("{person.called} saw it with her own eyes, and sniffs")
     :sung_before => aside("They've had that verse already, and every hand slackens")
@@ -99,7 +115,14 @@ const gauge_width = 30
 pub fn status(session: Session) -> Text {
   done = min(session.work_done(), cloth_work) * gauge_width / cloth_work
   moods = session.moods.map(mood => "{mood.person.called} {spirits(mood.will)}")
-  "Cloth [{"#".repeat(done)}{".".repeat(gauge_width - done)}]\n{moods.join(", ")}"
+  resting =
+    session.moods.filter(mood => mood.wants_rest(session.round)).map(mood => mood.person.called)
+  var gauge = "Cloth [{"#".repeat(done)}{".".repeat(gauge_width - done)}]"
+  if not resting.is_empty() and session.outcome() is none {
+    gauge.add("  Wanting a rest: {resting.join(", ")}")
+  }
+
+  "{gauge}\n{moods.join(", ")}"
 }
 
 pub fn refusal(reason: Refusal, line: Str) -> Text {
@@ -116,6 +139,7 @@ pub fn refusal(reason: Refusal, line: Str) -> Text {
       An "O" adds a beat, a hyphen splits one (fi-re), and an apostrophe drops one (o'er).
       """
     :owed_answer(person) => "Leave {person.called} out of it until she's had her answer."
+    :must_answer => "Every eye is on you. Answer first."
     :silent_refrain => "A refrain needs at least one syllable to sing."
     :named_in_refrain(person) => "{person.called} would never hear the end of it. Keep it nonsense."
   }

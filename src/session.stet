@@ -17,12 +17,16 @@ const max_diversions = 2
 // The neighbors leave this many rounds between teasings of the leader.
 const leaders_rest = 2
 
+// Passing the lead again within this many rounds tries the table's patience.
+const rounds_between_passes = 2
+
 // Why a line of the player's wasn't sung.
 pub type Refusal =
   | uncountable
   | too_short
   | off_beat(wanted: Int)
   | owed_answer(Person)
+  | must_answer
   | silent_refrain
   | named_in_refrain(Person)
 
@@ -31,6 +35,7 @@ pub type Event =
   | felt(Person, Feeling)
   | sung_before
   | restless(Person)
+  | leaderless
   | owned_up
   | disbelieved(Person)
 
@@ -43,6 +48,8 @@ pub type Session {
   laughs: Int = 0,
   diversions: Int = 0,  // in this round
   leader_last_teased: Int = 0,
+  passes: Size = 0,
+  last_passed: Int? = none,
   events: List<Event> = [],
   rng: random.Rng,
 }
@@ -105,6 +112,25 @@ pub fn Session.lead(edit self, line: Str) {
   @follow(heard)
 }
 
+// Hands this round's lead to a neighbor. They take it in turn, sunwise.
+pub fn Session.pass(edit self) {
+  claim fails == not (old @song).waiting.is_empty()
+  claim if fails { identical(self, old self) }
+
+  if not @song.waiting.is_empty() { fail Refusal.must_answer }
+
+  singer = neighbors[@passes % neighbors.size]
+  @passes += 1
+  @sing(singer, singers.tease(@song, singer, @fair_game(), false, edit @rng) else :work)
+  if @last_passed is some(round) and @round - round <= rounds_between_passes {
+    @events.push(:leaderless)
+    @shift_all(-1)
+  }
+
+  @last_passed = @round
+  @hear_answers()
+}
+
 // Fresh gossip about the leader always comes from a witness, so it's true.
 fn Session.weigh_plea(edit self, plea: listen.Plea, witness: Person) {
   match plea {
@@ -127,6 +153,11 @@ fn Session.follow(edit self, heard: Heard) {
     @events.push(:felt(person, feeling))
   }
 
+  @hear_answers()
+}
+
+// Stops early if the leader is the next to answer.
+fn Session.hear_answers(edit self) {
   while @song.due() is some(tease) {
     if tease.gossip.about == leader { return }
     @answer(tease)

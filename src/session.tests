@@ -130,3 +130,17 @@ test "a denial can bring out a witness, and then a confession" {
 
   expect challenges > 0
 }
+
+test "the lead passes sunwise, and passing again so soon costs everyone" {
+  var session = opened("Thump the cloth along")
+  session.pass()
+  expect session.wills() == [6, 6, 6, 6, 6]
+  session.pass()
+  expect session.singers() == [leader, :morag, :effie]
+  expect session.wills() == [5, 5, 4, 4, 4]  // The last three have also been left out.
+}
+
+test "the leader can't pass when she owes an answer" {
+  var session = leader_teased()
+  expect session.pass() fails Refusal.must_answer
+}
