@@ -37,6 +37,55 @@ pub fn words_for(meaning: Meaning, beats: Int, lyrics: Str, edit rng: random.Rng
     else panic("every meaning has a wording of five beats or fewer")
 }
 
+// Returns a kind line about someone, for the leader to borrow.
+pub fn praise(person: Person, beats: Int, lyrics: Str, edit rng: random.Rng) -> Text {
+  require beats >= min_beats
+
+  Drafts(beats, lyrics)
+      .ornament(["Oh, ", "Now, ", "Our own ", "I'll say that "])
+      .then(["{person.called} "])
+      .then([
+        "is so kind",
+        "is a dear",
+        "is our joy",
+        "has a heart of gold",
+        "has the kindest heart",
+        "has the sweetest voice",
+        "has the finest hands",
+        "is as bonnie as the May",
+        "is the bravest of us all",
+        "is the fairest flower of the glen",
+      ])
+      .ornament([", my girls", ", and that's the truth", ", as all the island knows"])
+      .finish(edit rng)
+    else panic("there is praise of five beats")
+}
+
+// Returns some harmless nonsense about someone, for the leader to borrow.
+pub fn banter(person: Person, beats: Int, lyrics: Str, edit rng: random.Rng) -> Text {
+  require beats >= min_beats
+
+  Drafts(beats, lyrics)
+      .ornament(["Oh, ", "Now, ", "They say that ", "Would you credit? "])
+      .then(["{person.called} "])
+      .then([
+        "talks to hens",
+        "winks at crabs",
+        "counts her spoons",
+        "argues with the moon",
+        "curtsies to the cows",
+        "whistles through her nose",
+        "sugars all her eggs",
+        "keeps a lobster for a pet",
+        "knits pyjamas for the cat",
+        "tells her troubles to the pig",
+        "goes to market in her husband's boots",
+      ])
+      .ornament([", she does", ", and always has"])
+      .finish(edit rng)
+    else panic("there is banter of five beats")
+}
+
 fn drafts(meaning: Meaning, line: Drafts) -> Drafts {
   match meaning {
     :tell(about, deed) => line.ornament([
@@ -88,7 +137,7 @@ fn drafts(meaning: Meaning, line: Drafts) -> Drafts {
       "Yes, I ",
       "It's true, I ",
       "Oh aye, I ",
-      "Right enough, I ",
+      "True enough, I ",
       "I'll not deny I ",
       "Since you know it, aye, I ",
     ]).ornament([", I did", ", so there", ", and I don't care", ", and I'd do it again"])

@@ -1,6 +1,6 @@
 import ./beats
 
-fn banter(word: Text?) -> Gossip { Gossip { about: :una, deed: none, word } }
+fn about_una(word: Text?) -> Gossip { Gossip { about: :una, deed: none, word } }
 
 fn every_meaning() -> List<Meaning> {
   var meanings: List<Meaning> = [:thank, :doubt_flattery, :work]
@@ -11,7 +11,7 @@ fn every_meaning() -> List<Meaning> {
 
   words: List<Text?> = [none, "goat", "herring", "incomprehensibility"]
   for word in words {
-    gossip = banter(word)
+    gossip = about_una(word)
     meanings.extend([:repeat(gossip), :deny(gossip), :protest(gossip)])
     meanings.extend([:brush_off(gossip), :wave_away(gossip)])
   }
@@ -40,5 +40,5 @@ test "a confession is in the first person" (seed: u32) {
 }
 
 test "an answer throws back the word that it heard" (seed: u32) {
-  expect sung(:deny(banter("herring")), 8, seed).starts_with("Herring? ")
+  expect sung(:deny(about_una("herring")), 8, seed).starts_with("Herring? ")
 }

@@ -1,13 +1,14 @@
 // The conversation with the player: it takes a line, and returns the lines to print.
 import random
 import unicode
+import ./hints
 import ./screen
 import ./session { Session }
 import ./village { Village }
 
 type Stage = wants_refrain | wants_opening(refrain: Text) | singing(Session) | over
 
-type Command = help | who | pass | quit
+type Command = help | who | hint | pass | quit
 
 pub type Game { village: Village, rng: random.Rng, stage: Stage = :wants_refrain }
 
@@ -50,6 +51,10 @@ fn Game.obey(edit self, command: Command) -> List<Text> {
     :who => {
       :singing(waulking) = @stage else return [screen.acquaintance(@village, none)]
       [screen.acquaintance(@village, waulking.song), "", screen.status(waulking)]
+    }
+    :hint => {
+      :singing(waulking) = @stage else return [screen.not_begun]
+      [screen.hint(hints.suggest(waulking, edit @rng))]
     }
     :pass => {
       :singing(waulking) = edit @stage else return [screen.not_begun]

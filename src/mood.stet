@@ -69,6 +69,10 @@ pub fn Mood.is_merry(self) -> Bool { @will >= merry_will }
 pub fn Mood.is_restless(self, round: Int) -> Bool { round - @last_sang > patience(@person) }
 pub fn Mood.wants_rest(self, round: Int) -> Bool { is_within(@last_teased, rest(@person), round) }
 
+pub fn Mood.is_sated(self, round: Int) -> Bool {
+  is_within(@last_praised, rounds_between_praise, round)
+}
+
 fn is_within(last: Int?, rounds: Int, round: Int) -> Bool {
   last is some(then) and round - then <= rounds
 }
@@ -98,8 +102,7 @@ pub fn Mood.take_praise(edit self, round: Int) -> Feeling {
   // A kind word never does harm.
   claim @will >= old @will
 
-  is_too_soon = is_within(@last_praised, rounds_between_praise, round)
-  feeling = if is_too_soon { Feeling.cloyed } else { Feeling.warmed }
+  feeling = if @is_sated(round) { Feeling.cloyed } else { Feeling.warmed }
   @shift(feeling.change)
   @last_praised = round
   @join_in(round)

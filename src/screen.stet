@@ -19,7 +19,7 @@ pub const welcome = """
 pub const advice = """
   Name a neighbor in a line to tease her, or add a kind word to praise her.
   A true tale gets the best laugh, but a sore one stings unless she's merry.
-  Anyone who is left out of the song grows restless. Type /help for more.
+  Anyone who is left out of the song grows restless. Stuck? Try /hint or /help.
   """
 
 pub const help = """
@@ -29,6 +29,7 @@ pub const help = """
     If you're teased, confess (aye, yes), deny it (no, never) or name someone else.
 
     /who   shows who's at the table, what you know, and how they all feel
+    /hint  suggests a line that fits
     /pass  lets the next woman lead a verse
     /quit  ends the song
   """
@@ -44,6 +45,8 @@ pub const opening_prompt = """
 
 pub const unprintable = "That isn't plain text, and nobody could sing it."
 pub const broken_off = "The song breaks off, and the cloth is left for another night."
+
+pub fn hint(line: Str) -> Text { "You might sing: {line}" }
 
 pub fn line_prompt(song: Song) -> Text {
   tease = song.due() else return "Your line, in {song.beats} beats:"

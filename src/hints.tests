@@ -1,0 +1,33 @@
+import ./listen
+import ./village { Person, Tale, Village, neighbors }
+
+// Returns whom the first hint teases, and with what deed.
+fn hinted(tales: List<Tale>) -> List<(Person, Deed?)> {
+  var rng = random.new(1)
+  session = Session.open(Village { tales }, "Hi ro", "Thump the cloth and pass it on", rng)
+  listen.hear(suggest(session, edit rng)).teases.map(gossip => (gossip.about, gossip.deed))
+}
+
+const goat = Tale { about: :morag, deed: :goat, is_sore: false, witnesses: [leader] }
+
+test "a hint tells a tale only if the leader knows it and it won't sting" {
+  expect hinted([goat]) == [(:morag, some(:goat))]
+  expect hinted([Tale { ..goat, is_sore: true }]) == [(:morag, none)]
+  expect hinted([Tale { ..goat, witnesses: [:una] }]) == [(:morag, none)]
+}
+
+test "a suggested line is heard as it was meant" (seed: u32) {
+  var rng = random.new(seed)
+  length = each(compose.min_beats..=16)
+  for person in neighbors {
+    expect listen.hear(compose.praise(person, length, "", edit rng))
+      == listen.Heard { praised: [person] }
+
+    heard = listen.hear(compose.banter(person, length, "", edit rng))
+    expect heard.teases.map(gossip => (gossip.about, gossip.deed)) == [(person, none)]
+    expect not heard.is_cruel
+  }
+
+  confession = compose.words_for(:confess(Deed.all[rng.below(Deed.all.size)]), length, "", edit rng)
+  expect listen.plea(confession) == :confession
+}
