@@ -155,6 +155,7 @@ fn drafts(meaning: Meaning, line: Drafts) -> Drafts {
       "Here among my friends: I ",
     ]).ornament([", it's true", ", and now it's out", ", and I can laugh at last"])
     :deny(gossip) => line.if_room(echo(gossip))
+      .ornament(["Ha! ", "What! "])
       .then([
         "Not I",
         "Not a bit",
@@ -170,6 +171,7 @@ fn drafts(meaning: Meaning, line: Drafts) -> Drafts {
       ])
       .ornament([", my dear", ", indeed", ", and that is that", ", so put that tale to bed"])
     :protest(gossip) => line.if_room(echo(gossip))
+      .ornament(["Oh! ", "Wheesht! "])
       .then([
         "For shame",
         "That's not so",
@@ -184,6 +186,7 @@ fn drafts(meaning: Meaning, line: Drafts) -> Drafts {
       ])
       .ornament([", I say", ", now let me be", ", and I will hear no more"])
     :brush_off(gossip) => line.if_room(echo(gossip))
+      .ornament(["Ach! ", "Tut! "])
       .then([
         "Hush now",
         "Never mind",
@@ -199,6 +202,7 @@ fn drafts(meaning: Meaning, line: Drafts) -> Drafts {
       ])
       .ornament([", my dears", ", just wait", ", now listen here", ", so lend an ear to me"])
     :wave_away(gossip) => line.if_room(echo(gossip))
+      .ornament(["Ach! ", "Och! "])
       .then([
         "Enough",
         "Not again",
@@ -211,17 +215,19 @@ fn drafts(meaning: Meaning, line: Drafts) -> Drafts {
         "You'll wear me thinner than the tweed",
       ])
       .ornament([", I beg", ", for pity's sake", ", and let me get my breath"])
-    :thank => line.then([
-      "Bless your heart",
-      "You're kind to say",
-      "Now you make me blush",
-      "That has warmed my hands",
-      "You've put the heart in me",
-      "Kindly sung, and thanks to you",
-      "Sing it louder, don't stop now",
-      "For that I'll thump till break of day",
-      "That's as good as sunshine after rain",
-    ]).ornament([", my dear", ", my lass", ", so pass the cloth", ", and here's my hand on it"])
+    :thank => line.ornament(["Ah! ", "Well! "])
+      .then([
+        "Bless your heart",
+        "You're kind to say",
+        "Now you make me blush",
+        "That has warmed my hands",
+        "You've put the heart in me",
+        "Kindly sung, and thanks to you",
+        "Sing it louder, don't stop now",
+        "For that I'll thump till break of day",
+        "That's as good as sunshine after rain",
+      ])
+      .ornament([", my dear", ", my lass", ", so pass the cloth", ", and here's my hand on it"])
     :doubt_flattery => line.then([
       "Honey tongue",
       "That's sweet enough",

@@ -105,13 +105,14 @@ fn declares_love(words: [Text]) -> Bool {
   false
 }
 
-// Returns the deed with the most cues, or the earliest of those, and the first of its cues.
+// Returns the deed with the most cues, or the earliest of those, and the last of its cues, which
+// is the likeliest to be a noun.
 fn likeliest_deed(words: [Text]) -> (Deed, Text)? {
   var best: (Deed, Text)? = none, most = 0
-  for deed, first in first_cues(words) {
+  for deed, last in last_cues(words) {
     cues = words.count(word => vocabulary.is_cue(word, deed))
     if cues > most {
-      best = (deed, first)
+      best = (deed, last)
       most = cues
     }
   }
@@ -119,11 +120,11 @@ fn likeliest_deed(words: [Text]) -> (Deed, Text)? {
   best
 }
 
-fn first_cues(words: [Text]) -> Map<Deed, Text> {
+fn last_cues(words: [Text]) -> Map<Deed, Text> {
   var cues = Map<Deed, Text>()
   for word in words {
     for deed in Deed.all {
-      if vocabulary.is_cue(word, deed) and not cues.has(deed) { cues[deed] = word }
+      if vocabulary.is_cue(word, deed) { cues[deed] = word }
     }
   }
 

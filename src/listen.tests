@@ -8,7 +8,7 @@ fn tease(about: Person, deed: Deed?, word: Text?) -> Heard {
 expect hear("The wind is high on the hill") == Heard {}
 expect hear("Morag's fond of a dram") == tease(:morag, :whisky, "dram")
 expect hear("Who was DANCING? Mòrag was!") == tease(:morag, :dance, "dancing")
-expect hear("Effie kissed a handsome lad") == tease(:effie, :kiss, "kissed")
+expect hear("Effie kissed a handsome lad") == tease(:effie, :kiss, "lad")
 expect hear("Una keeps a herring in there") == tease(:una, none, "herring")
 expect hear("Una, Una, oh Una") == tease(:una, none, none)
 expect hear("Kirsty is not so fair") == tease(:kirsty, none, "fair")

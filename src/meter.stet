@@ -12,8 +12,8 @@ pub type Drafts {
 }
 
 const cost_of_reuse = 2
-const cost_of_omission = 6
-const cost_of_lilted_beat = 2
+const cost_of_omission = 12
+const cost_of_lilted_beat = 3
 const cost_of_luck = 4
 
 pub fn Drafts.new(beats: Int, lyrics: Str) -> Drafts {
@@ -37,8 +37,8 @@ fn Drafts.extended(self, phrases: [Str], cost_per_beat: Int, cost_to_skip: Int?)
 
   for phrase in phrases {
     length = beats.count(phrase)
-    is_reused = phrases.size > 1 and @lyrics.contains(phrase)
-    cost = length * cost_per_beat + if is_reused { cost_of_reuse } else { 0 }
+    reuses = if phrases.size > 1 { @lyrics.count(phrase) } else { 0 }
+    cost = length * cost_per_beat + reuses * cost_of_reuse
     for draft in @drafts {
       if draft.beats + length > @beats { continue }
       drafts.push(Draft {

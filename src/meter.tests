@@ -1,6 +1,6 @@
-fn fitted(length: Int, seed: u32, lyrics: Str = "") -> Text? {
+fn fitted(length: Int, seed: u32) -> Text? {
   var rng = random.new(seed)
-  Drafts(length, lyrics)
+  Drafts(length, "")
     .if_room("Herring? ")
     .then(["Not a bit", "Never in my life"])
     .ornament([", I swear"])
@@ -21,3 +21,9 @@ test "a wanted phrase is left out only for lack of room" (seed: u32) {
 
 expect lilt(0) == ""
 expect lilt(5) == ", hi ro, ho ro, O"
+
+test "a phrase that has been worn out gives way to a fresh one" (seed: u32) {
+  var rng = random.new(seed)
+  expect Drafts(3, "Not a bit\nNot a bit").then(["Not a bit", "Never me"]).finish(edit rng)
+    == "Never me"
+}

@@ -80,13 +80,15 @@ pub fn event(happened: Event, song: Song) -> Text {
     :owned_up => aside("The table roars, and likes you the better for it")
     :disbelieved(person) => aside("{person.called} saw it with her own eyes, and sniffs")
     :sung_before => aside("They've had that verse already, and every hand slackens")
-    :restless(person) => aside("{person.called} has been left out, and glances at the door")
+    :restless(people) => aside("Left out, and eyeing the door: {names(people)}")
   }
 }
 
 fn stanza(verse: Verse, refrain: Str) -> Text {
   "  {verse.singer.called.pad_end(8)}{verse.words}\n  {"All".pad_end(12)}{refrain}"
 }
+
+fn names(people: [Person]) -> Text { people.map(person => person.called).join(", ") }
 
 fn aside(remark: Str) -> Text { "          ({remark}.)" }
 
@@ -106,7 +108,7 @@ table gesture(feeling: Feeling) -> Str {
 
 table spirits(will: Will) -> Str {
   0     => "leaving"
-  1     => "half out of her seat"
+  1     => "fed up"
   2..=3 => "flagging"
   4..=5 => "quiet"
   6..=7 => "willing"
@@ -118,11 +120,10 @@ const gauge_width = 30
 pub fn status(session: Session) -> Text {
   done = min(session.work_done(), cloth_work) * gauge_width / cloth_work
   moods = session.moods.map(mood => "{mood.person.called} {spirits(mood.will)}")
-  resting =
-    session.moods.filter(mood => mood.wants_rest(session.round)).map(mood => mood.person.called)
+  resting = session.moods.filter(mood => mood.wants_rest(session.round)).map(mood => mood.person)
   var gauge = "Cloth [{"#".repeat(done)}{".".repeat(gauge_width - done)}]"
   if not resting.is_empty() and session.outcome() is none {
-    gauge.add("  Wanting a rest: {resting.join(", ")}")
+    gauge.add("  Wanting a rest: {names(resting)}")
   }
 
   "{gauge}\n{moods.join(", ")}"

@@ -34,7 +34,7 @@ pub type Event =
   | sang(Verse)
   | felt(Person, Feeling)
   | sung_before
-  | restless(Person)
+  | restless(List<Person>)
   | leaderless
   | owned_up
   | disbelieved(Person)
@@ -238,13 +238,15 @@ fn Session.sing(edit self, singer: Person, meaning: Meaning) {
 
 fn Session.end_round(edit self) {
   if @outcome() is not none { return }
+  var restless = List<Person>()
   for edit mood in @moods {
     if mood.is_restless(@round) {
       mood.shift(-1)
-      @events.push(:restless(mood.person))
+      restless.push(mood.person)
     }
   }
 
+  if not restless.is_empty() { @events.push(:restless(restless)) }
   @round += 1
   @diversions = 0
 }
