@@ -57,15 +57,16 @@ fn in_contraction(stem: Str, suffix: Str) -> Int? {
 
 // Words that the spelling rules get wrong, listed by their beats.
 const irregular: Map<Text, Int> = by_beats([
-  "aisle aisles isle isles aches",
+  "aches aisle aisles fierce isle isles pier pierce pierced piers priest priests tier tiers",
   """
-    ancient argue argued argues business carriage chaos create crooked cruel duel evening evenings
-    every fluid fuel gruel jagged marriage maybe naked poem poems poet poets ragged rugged ruin
-    ruined ruins science soldier soldiers wednesday wicked wretched
+    ancient argue argued argues bein business carriage chaos create crooked cruel doin dryer duel
+    evening evenings every fluid flyer fuel goin gruel jagged marriage maybe naive naked ninety
+    poem poems poet poets ragged rugged ruin ruined ruins safety science seein soldier soldiers
+    wednesday wicked wretched
     """,
   """
-    anyone area beloved created everyone everything everywhere forever hebrides hideous idea ideas
-    poetry recipe theatre wherever
+    anyone area beloved created envious everyone everything everywhere forever hebrides hideous
+    idea ideas obvious poetry previous recipe theatre wherever
     """,
   "everybody",
 ])
@@ -81,13 +82,16 @@ fn by_beats(rows: [Str]) -> Map<Text, Int> {
 
 // Words whose "e" stays silent at the front of a longer word, as in "homeward".
 const silent_fronts = """
-  bare care face fire fore game gate grave home horse house ice lace life like lone love name nine
-  note pipe rose safe shore side smoke some stone there time whale where white whole wide wise
+  bare cake care eye face fire fore game gate grape grave home horse house ice lace life like lone
+  love name nine note pipe police rose safe shore side smoke some stone there time whale where
+  white whole wide wise
   """
 
 fn in_letters(word: Str) -> Int {
-  if irregular.get(word) is some(beats) { return beats }
-  if split_compound(word) is some((front, back)) { return in_simple(front) + in_simple(back) }
+  if not irregular.has(word) and split_compound(word) is some((front, back)) {
+    return in_simple(front) + in_simple(back)
+  }
+
   in_simple(word)
 }
 
@@ -114,6 +118,8 @@ fn split_compound(word: Str) -> (Str, Str)? {
 }
 
 fn in_simple(word: Str) -> Int {
+  if irregular.get(word) is some(beats) { return beats }
+
   var beats = vowel_groups(word) + split_vowels(word)
   if has_silent_ending(word) { beats -= 1 }
   if ends_with_any(word, "sm sms thm thms") { beats += 1 }
@@ -152,9 +158,9 @@ fn split_vowels(word: Str) -> Int {
     } else if starts_with_any(rest, "ia io iu") {
       not (is_later_vowel and ends_with_any(before, "t c s g x h ll n v"))
     } else if starts_with_any(rest, "ier iest ient") {
-      is_later_vowel and not ends_with_any(before, "c at")
+      not ends_with_any(before, "c at")
     } else {
-      starts_with_any(rest, "ua uo iet yer") or starts_with_any(rest[1..], "ing")
+      starts_with_any(rest, "ua uo iet") or starts_with_any(rest[1..], "ing")
     }
 
     if is_split { pairs += 1 }

@@ -18,6 +18,7 @@ test "words of two beats" {
     kisses dances ages washes going being crying playing lion quiet giant nation million precious
     lonely homeward something careful lovers forest goodbye player beyond rhythm people every
     evening wicked ocean patient whisky sweetheart bonnie lassie café fireside barefoot flower
+    lawyer eyebrow ninety safety driest pliers grapevine fiercely goin' naive
     """
   expect miscounted(2, listed) == []
 }
@@ -26,6 +27,7 @@ test "words of three beats" {
   listed = """
     ferryman minister beautiful happier bonniest curious violet usual idea everyone carefully
     loneliness yesterday tomorrow potatoes Hebrides belovèd attention completely handsomely
+    lovelier obvious policeman
     """
   expect miscounted(3, listed) == []
 }
