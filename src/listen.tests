@@ -12,6 +12,9 @@ expect hear("Effie kissed a handsome lad") == tease(:effie, :kiss, "lad")
 expect hear("Una keeps a herring in there") == tease(:una, none, "herring")
 expect hear("Una, Una, oh Una") == tease(:una, none, none)
 expect hear("Kirsty is not so fair") == tease(:kirsty, none, "fair")
+expect hear("Morag caught a fat salmon") == tease(:morag, :salmon, "salmon")
+expect hear("Morag hated porridge") == tease(:morag, none, "porridge")
+expect hear("Morag envies Mairi") == tease(:morag, none, "envies")
 expect hear("Kirsty is no fool") == tease(:kirsty, none, "fool")
 expect hear("Ishbel is an ugly darling") == Heard { ..tease(:ishbel, none, "ugly"), is_cruel: true }
 

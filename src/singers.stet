@@ -49,7 +49,7 @@ pub fn sing(edit song: Song, singer: Person, meaning: Meaning, edit rng: random.
 
   manner = if meaning is :vouch(_, _) { Manner.eyewitness } else { Manner.playful }
 
-  // allow(slow-guard): counting the finished words again is what keeps a composed verse on the beat.
+  // allow(slow-guard): counting the finished words again is what keeps a verse on the beat.
   song.sing(Verse { singer, words, teases, mentions: mentioned_by(singer, meaning), manner })
 }
 

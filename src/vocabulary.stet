@@ -27,7 +27,7 @@ pub fn is_cue(word: Str, deed: Deed) -> Bool { has_form(cues(deed), word) }
 
 pub fn is_cruel(word: Str) -> Bool {
   has_form(
-    "ugly stupid fat hag witch fool idiot stink stank filthy hate liar slut whore bitch useless",
+    "ugly stupid hag witch fool idiot stink stank filthy liar slut whore bitch useless",
     word,
   )
 }
@@ -61,7 +61,7 @@ const small_words = """
   them their our has had have was were are been does did will would can could should that this
   these those there here then than when where what who why how all any some too very just only now
   out off down again ever always yet got goes went say says said tell told know knows saw seen
-  about like one not never nay aye yes well
+  about like one mairi not never nay aye yes well
   """
 
 pub fn is_small(word: Str) -> Bool {
@@ -79,7 +79,7 @@ fn is_form_of(word: Str, stem: Str) -> Bool {
     "" | "s" | "'s" => true
     "d" => stem.ends_with("e")
     "es" => stem.ends_with("s") or stem.ends_with("h")
-    "ed" | "ing" => true
+    "ed" | "ing" => stem.size > 3 or stem.ends_with("w")  // "Hated" isn't a form of "hat".
     else => false
   }
 }
