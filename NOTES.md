@@ -15,3 +15,31 @@
    anyone is still owed her answer.
 5. I win only if the cloth is done and everyone is still willing.
 6. A line that the table can't sing costs me nothing: I just try again.
+
+## Other rules that a player would notice
+- The opening line is the first verse, and may tease. It needs at least five beats, the fewest that
+  hold a name and a tale. There's no upper limit: neighbors fill a long line with "hi ro".
+- The refrain needn't match the beat. It needs a syllable, can't name a neighbor, and loses only
+  the spaces around it.
+- A verse can't have digits or letters from another alphabet. No line can have control characters.
+  A line that begins with "/" is a command, and a blank one is ignored.
+- Those who are teased answer in the order that they were named. Until then, the leader can't name
+  them even in praise. Praise isn't a tease, and is acknowledged at once.
+- A diversion is two verses: a brush-off, and then a tease of someone else. A witness may challenge
+  the denial of a harmless true tale. A round has at most two diversions and challenges.
+- Neighbors never make things up. They repeat hearsay by throwing back one word of it, only once,
+  and never from a cruel verse.
+- Neighbors start no new tease of someone who is flagging or wants a rest, and leave the leader two
+  rounds between teasings.
+- A neighbor is put off by a tale that she has already answered, a cruel word, or a tease before
+  she's had her rest. Ishbel is also put off by a made-up tale. Praise does nothing within three
+  rounds of the last.
+- A sore tale that's sung of a merry woman is confessed, and cheers everyone.
+- The leader's confession of a fresh tale cheers everyone, and her denial annoys the witness. Any
+  other line of the right length also counts as her answer.
+- The whole table loses heart if the leader repeats a line of her own, or passes twice within three
+  rounds.
+- The cloth takes 60 units of work: one for each verse, and one for each laugh.
+- Someone who has had enough can't be won back, but the answers that are owed are sung before she
+  leaves.
+- Winning, losing, quitting and the end of the input all exit with 0.
