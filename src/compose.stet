@@ -41,23 +41,7 @@ pub fn words_for(meaning: Meaning, beats: Int, lyrics: Str, edit rng: random.Rng
 pub fn praise(person: Person, beats: Int, lyrics: Str, edit rng: random.Rng) -> Text {
   require beats >= min_beats
 
-  Drafts(beats, lyrics)
-      .ornament(["Oh, ", "Now, ", "Our own ", "I'll say that "])
-      .then(["{person.called} "])
-      .then([
-        "is so kind",
-        "is a dear",
-        "is our joy",
-        "has a heart of gold",
-        "has the kindest heart",
-        "has the sweetest voice",
-        "has the finest hands",
-        "is as bonnie as the May",
-        "is the bravest of us all",
-        "is the fairest flower of the glen",
-      ])
-      .ornament([", my girls", ", and that's the truth", ", as all the island knows"])
-      .finish(edit rng)
+  praise_drafts(person, Drafts(beats, lyrics)).finish(edit rng)
     else panic("there is praise of five beats")
 }
 
@@ -65,25 +49,45 @@ pub fn praise(person: Person, beats: Int, lyrics: Str, edit rng: random.Rng) -> 
 pub fn banter(person: Person, beats: Int, lyrics: Str, edit rng: random.Rng) -> Text {
   require beats >= min_beats
 
-  Drafts(beats, lyrics)
-      .ornament(["Oh, ", "Now, ", "They say that ", "Would you credit? "])
-      .then(["{person.called} "])
-      .then([
-        "talks to hens",
-        "winks at crabs",
-        "counts her spoons",
-        "argues with the moon",
-        "curtsies to the cows",
-        "whistles through her nose",
-        "sugars all her eggs",
-        "keeps a lobster for a pet",
-        "knits pyjamas for the cat",
-        "tells her troubles to the pig",
-        "goes to market in her husband's boots",
-      ])
-      .ornament([", she does", ", and always has"])
-      .finish(edit rng)
+  banter_drafts(person, Drafts(beats, lyrics)).finish(edit rng)
     else panic("there is banter of five beats")
+}
+
+fn praise_drafts(person: Person, line: Drafts) -> Drafts {
+  line.ornament(["Oh, ", "Now, ", "Our own ", "I'll say that "])
+    .then(["{person.called} "])
+    .then([
+      "is so kind",
+      "is a dear",
+      "is our joy",
+      "has a heart of gold",
+      "has the kindest heart",
+      "has the sweetest voice",
+      "has the finest hands",
+      "is as bonnie as the May",
+      "is the bravest of us all",
+      "is the fairest flower of the glen",
+    ])
+    .ornament([", my girls", ", and that's the truth", ", as all the island knows"])
+}
+
+fn banter_drafts(person: Person, line: Drafts) -> Drafts {
+  line.ornament(["Oh, ", "Now, ", "They say that ", "Would you credit? "])
+    .then(["{person.called} "])
+    .then([
+      "talks to hens",
+      "winks at crabs",
+      "counts her spoons",
+      "argues with the moon",
+      "curtsies to the cows",
+      "whistles through her nose",
+      "sugars all her eggs",
+      "keeps a lobster for a pet",
+      "knits pyjamas for the cat",
+      "tells her troubles to the pig",
+      "goes to market in her husband's boots",
+    ])
+    .ornament([", she does", ", and always has"])
 }
 
 fn drafts(meaning: Meaning, line: Drafts) -> Drafts {

@@ -1,4 +1,6 @@
 import ./beats
+import ./by_hand
+import ./village { neighbors }
 
 fn about_una(word: Text?) -> Gossip { Gossip { about: :una, deed: none, word } }
 
@@ -27,7 +29,30 @@ fn sung(meaning: Meaning, length: Int, seed: u32) -> Text {
 test "every meaning can be sung at every length" {
   length = each(min_beats..=26)
   for meaning in every_meaning() {
-    expect beats.count(sung(meaning, length, u32(length))) == length
+    verse = sung(meaning, length, u32(length))
+    expect beats.count(verse) == length and by_hand.beats(verse) == length
+  }
+}
+
+// No wording is too long for this line, so its drafts are all that the phrase book can make.
+fn roomy() -> Drafts { Drafts(1000, "") }
+
+fn expect_counted_rightly(line: Drafts) {
+  expect not line.drafts.is_empty()
+  for draft in line.drafts {
+    expect (draft.words, draft.beats) == (draft.words, by_hand.beats(draft.words))
+  }
+}
+
+test "every wording in the phrase book has the beats that a hand count gives" {
+  for meaning in every_meaning() { expect_counted_rightly(drafts(meaning, roomy())) }
+  for deed in Deed.all {
+    expect_counted_rightly(drafts(:deny(about_una(deed.topic)), roomy()))
+  }
+
+  for person in neighbors {
+    expect_counted_rightly(praise_drafts(person, roomy()))
+    expect_counted_rightly(banter_drafts(person, roomy()))
   }
 }
 

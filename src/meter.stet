@@ -3,12 +3,12 @@
 import random
 import ./beats
 
-data Draft { words: Text, beats: Int, cost: Int }
+pub data Draft { words: Text, beats: Int, cost: Int }
 
 pub type Drafts {
   beats: Int,
   lyrics: Text,  // What has been sung so far, so that fresh phrases can be preferred.
-  drafts: List<Draft>,
+  pub readonly drafts: List<Draft>,
 }
 
 const cost_of_reuse = 2
