@@ -60,13 +60,13 @@ const irregular: Map<Text, Int> = by_beats([
   "aches aisle aisles fierce isle isles pier pierce pierced piers priest priests tier tiers",
   """
     ancient argue argued argues bein business carriage chaos create crooked cruel doin dryer duel
-    evening evenings every fluid flyer fuel goin gruel jagged marriage maybe naive naked ninety
-    poem poems poet poets ragged rugged ruin ruined ruins safety science seein soldier soldiers
-    wednesday wicked wretched
+    evening evenings every eyeing fluid flyer fuel goin gravestone gruel hedgerow jagged limestone
+    marriage maybe milestone naive naked ninety poem poems poet poets ragged rugged ruin ruined
+    ruins safety science seein soldier soldiers truer wednesday wicked wretched
     """,
   """
-    anyone area beloved created envious everyone everything everywhere forever hebrides hideous
-    idea ideas obvious poetry previous recipe theatre wherever
+    anyone area beloved created envious everyday everyone everything everywhere forever hebrides
+    hideous idea ideas obvious poetry previous recipe simile theatre wherever
     """,
   "everybody",
 ])
@@ -82,9 +82,10 @@ fn by_beats(rows: [Str]) -> Map<Text, Int> {
 
 // Words whose "e" stays silent at the front of a longer word, as in "homeward".
 const silent_fronts = """
-  bare cake care eye face fire fore game gate grape grave home horse house ice lace life like lone
-  love name nine note pipe police rose safe shore side smoke some stone there time whale where
-  white whole wide wise
+  bake bare base bride cake care cheese else eye face fire fore game gate goose grape grave hedge
+  home horse house ice lace lake life like lone love luke mouse name nine note pine pipe police rose
+  safe sales shore side smoke some space stone there tide time trades whale where white whole wide
+  wine wise
   """
 
 fn in_letters(word: Str) -> Int {

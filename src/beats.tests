@@ -18,7 +18,7 @@ test "words of two beats" {
     kisses dances ages washes going being crying playing lion quiet giant nation million precious
     lonely homeward something careful lovers forest goodbye player beyond rhythm people every
     evening wicked ocean patient whisky sweetheart bonnie lassie café fireside barefoot flower
-    lawyer eyebrow ninety safety driest pliers grapevine fiercely goin' naive
+    lawyer eyebrow ninety safety driest pliers grapevine fiercely goin' naive truer
     """
   expect miscounted(2, listed) == []
 }
@@ -27,9 +27,25 @@ test "words of three beats" {
   listed = """
     ferryman minister beautiful happier bonniest curious violet usual idea everyone carefully
     loneliness yesterday tomorrow potatoes Hebrides belovèd attention completely handsomely
-    lovelier obvious policeman
+    lovelier obvious policeman simile
     """
   expect miscounted(3, listed) == []
+}
+
+test "a silent e in the middle of a word takes no beat" {
+  listed = """
+    bridegroom bridesmaid bakehouse basement cheesecloth elsewhere eyeing gravestone hedgehog
+    hedgerow lakeside limestone lukewarm milestone mousetrap pinecone salesman spaceman tideline
+    tradesman wineglass
+    """
+  expect miscounted(2, listed) == []
+  expect miscounted(3, "everyday gooseberry") == []
+}
+
+test "a word that only begins like one of those keeps its beats" {
+  expect miscounted(1, "brides baked based wines tides") == []
+  expect miscounted(2, "baker bakers basest cheeses hedges spaces") == []
+  expect miscounted(3, "bakery bakeries pineapple") == []
 }
 
 test "contractions" {
