@@ -1,5 +1,7 @@
-// Judges a verse without the program's own beat counter, so that a slip there can't agree with
-// itself.
+// Counts and reads a verse without the program's own beat counter or listener, so that a slip in
+// one of those can't agree with itself.
+import ./deeds { Deed }
+import ./village { Person }
 
 // Every word that the neighbors, the hints or the tests' own player can sing, split into syllables
 // by hand. Say a new word aloud before you add it, and don't ask the program.
@@ -50,3 +52,86 @@ pub fn beats(line: Str) -> Int {
 }
 
 expect beats("Morag, that's a fib: you kissed the ferryman!") == 11
+
+pub type Gist = tease | praise | confession | denial | brush_off | small_talk
+
+// What a verse says to someone who only hears it. Its echo is a word that's thrown back at its
+// start, as in "Herring? Not I".
+pub data Reading {
+  gist: Gist,
+  named: List<Person> = [],
+  deeds: List<Deed> = [],
+  echo: Text? = none,
+}
+
+// The words that give a deed away.
+table signs(deed: Deed) -> Str {
+  :kiss    => "kiss, kissed"
+  :whisky  => "dram, whisky"
+  :snore   => "snored"
+  :bannock => "burnt, bannock"
+  :bog     => "bog"
+  :seal    => "seal, seals"
+  :salmon  => "poached, salmon"
+  :dance   => "danced"
+  :ghost   => "ghost, ghosts"
+  :hat     => "hat, hats"
+  :bed     => "slept, in bed"
+  :peat    => "peat, peats"
+  :goat    => "goat"
+  :letter  => "wrote"
+  :pipe    => "pipe"
+  :cake    => "cake"
+  :boat    => "boat"
+  :tea     => "her tea, my tea, your tea, tea leaves, of tea"
+}
+
+const praises = "kind, a dear, joy, gold, kindest, sweetest, finest, bonnie, bravest, fairest"
+
+const denials = """
+  not i, not a, not on, not so, never me, never in, wrong girl, was someone else, dreaming, at home,
+  if that is true, shame, lie, false, no and, isn't true
+  """
+
+const brush_offs = """
+  hush, mind, let me be, look, better, richer, fishing, sprat, enough, not again, not me again,
+  someone else, someone else's, peace, others, but me, thinner
+  """
+
+// These answer flattery, though they sound like brush-offs.
+const modesties = "sweet enough, go sing"
+
+pub fn read(singer: Person, verse: Str) -> Reading {
+  (front, back) = verse.cut('?')
+  has_echo = back is not none and words(front).size == 1
+  echo: Text? = if has_echo { front.lower_ascii() } else { none }
+  said = words(verse)[if has_echo { 1 } else { 0 }..]
+  spaced = " {said.join(" ")} "
+
+  var named = List<Person>()
+  for word in said {
+    if Person.from_name(word) is some(person) and person != singer { named.push_unique(person) }
+  }
+
+  deeds = Deed.all.filter(deed => has_any(spaced, signs(deed)))
+  gist: Gist = if not named.is_empty() {
+    if has_any(spaced, praises) { :praise } else { :tease }
+  } else if not deeds.is_empty() and said.has("i") {
+    :confession
+  } else if has_any(spaced, denials) {
+    :denial
+  } else if has_any(spaced, brush_offs) and not has_any(spaced, modesties) {
+    :brush_off
+  } else {
+    :small_talk
+  }
+
+  Reading { gist, named, deeds, echo }
+}
+
+fn has_any(spaced: Str, phrases: Str) -> Bool {
+  phrases.split(',').any(phrase => spaced.contains(" {phrase.trim()} "))
+}
+
+expect read(:una, "Goats? Not a bit") == Reading { gist: :denial, echo: "goats" }
+expect read(:una, "Effie rode a goat") == Reading { gist: :tease, named: [:effie], deeds: [:goat] }

@@ -1,6 +1,6 @@
 import ./beats
-import ./by_hand
-import ./village { neighbors }
+import ./by_hand { Reading }
+import ./village { leader, neighbors }
 
 fn about_una(word: Text?) -> Gossip { Gossip { about: :una, deed: none, word } }
 
@@ -53,6 +53,44 @@ test "every wording in the phrase book has the beats that a hand count gives" {
   for person in neighbors {
     expect_counted_rightly(praise_drafts(person, roomy()))
     expect_counted_rightly(banter_drafts(person, roomy()))
+  }
+}
+
+// A tale may be left out of a challenge, and an echo out of anything, for lack of room.
+fn says(reading: Reading, meaning: Meaning) -> Bool {
+  plain = Reading { ..reading, echo: none }
+  match meaning {
+    :tell(about, deed) => reading == Reading { gist: :tease, named: [about], deeds: [deed] }
+    :vouch(about, deed) => reading == Reading { gist: :tease, named: [about], deeds: [deed] }
+      or reading == Reading { gist: :tease, named: [about] }
+    :confess(deed) | :volunteer(deed) | :unburden(deed) => reading
+      == Reading { gist: :confession, deeds: [deed] }
+    :repeat(gossip) =>
+      plain == Reading { gist: :tease, named: [gossip.about] } and echoes(reading, gossip)
+    :deny(gossip) | :protest(gossip) =>
+      plain == Reading { gist: :denial } and echoes(reading, gossip)
+    :brush_off(gossip) | :wave_away(gossip) =>
+      plain == Reading { gist: :brush_off } and echoes(reading, gossip)
+    :thank | :doubt_flattery | :work => reading == Reading { gist: :small_talk }
+  }
+}
+
+fn echoes(reading: Reading, gossip: Gossip) -> Bool {
+  reading.echo is none or reading.echo == gossip.word
+}
+
+test "every wording says what its singer means, and gives nothing else away" {
+  for meaning in every_meaning() {
+    wordings = drafts(meaning, roomy()).drafts.map(draft => draft.words)
+    expect wordings.filter(words => not says(by_hand.read(:effie, words), meaning)) == []
+  }
+
+  for draft in praise_drafts(:una, roomy()).drafts {
+    expect by_hand.read(leader, draft.words) == Reading { gist: :praise, named: [:una] }
+  }
+
+  for draft in banter_drafts(:una, roomy()).drafts {
+    expect by_hand.read(leader, draft.words) == Reading { gist: :tease, named: [:una] }
   }
 }
 
