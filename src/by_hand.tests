@@ -11,19 +11,19 @@ const dictionary = """
   churn close cloth cock counts cows crabs crowed cups cut cuts danced dark dawn day dear dears deep
   did do does dog don't done drained dram ear eggs else eyes false far fib find fish five fled for
   found friend friends from get ghost ghosts girl girls give glen go goat goats god goes gold good
-  got grey gulls ha had half hand hands hard has hat hats hay hear heard heart hens her here here's
-  hi hid his ho home hu hush i i'd i'll i've if in is it it's jar joy just keep keeps kind kirk kiss
-  kissed knits know knows laird laird's land lass last laugh lay lean leave leaves left lend let lie
-  life lift loch long look lost loud love make man may me mind missed moon more much my night nine
-  no noon nose not notes now o och of oh old on one our out own pass peace peat peats pet pig
-  pinched pipe place plain poached psalm push put rain ram ran read rent rest rhyme rhymes ri right
-  ro rode round rowed sake sang sank save saw say sea seal seals searched set shame shawl she sheep
-  shoes shreds shy since sing slept smoked snored so sold spent spoils spoons sprat stole stone stop
-  sung swam swear sweet tale tales talk talks tea tell tells than thanks that that's thatch the them
-  there there's these they think this thought through thump tide till times to toes tongue too took
-  town true truth tune turn tut tweed twice two us voice wait wall want warm warmed was we'll we've
-  wear well were wet whale what wheesht when while whole will winks with wool word worse would wrong
-  wrote yes you you'll you're you've your
+  got grey gulls ha had hag half hand hands hard has hat hats hay hear heard heart hens her here
+  here's hi hid his ho home hu hush i i'd i'll i've if in is it it's jar joy just keep keeps kind
+  kirk kiss kissed knits know knows la laird laird's land lass last laugh lay lean leave leaves left
+  lend let lie life lift loch long look lost loud love make man may me mind missed moon more much my
+  night nine no noon nose not notes now o och of oh old on one our out own pass peace peat peats pet
+  pig pinched pipe place plain poached psalm push put rain ram ran read rent rest rhyme rhymes ri
+  right ro rode round rowed sake sang sank save saw say sea seal seals searched set shame shawl she
+  sheep shoes shreds shy since sing slept smoked snored so sold spent spoils spoons sprat stole
+  stone stop sung swam swear sweet tale tales talk talks tea tell tells than thanks that that's
+  thatch the them there there's these they think this thought through thump tide till times to toes
+  tongue too took town true truth tune turn tut tweed twice two us voice wait wall want warm warmed
+  was we'll we've wear well were wet whale what wheesht when while whole will winks with wool word
+  worse would wrong wrote yes you you'll you're you've your
 
   a-cross af-ter a-gain a-ground a-light a-lone al-ways a-mong ar-gues a-round bak-ing bal-lad
   ban-nock ban-nocks beat-ing be-fore be-hind bet-ter bon-nie brav-est but-ter but-ter's com-ing

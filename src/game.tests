@@ -1,7 +1,7 @@
-// These tests play whole games, and judge them by what was printed.
-import ./beats
+// These tests play whole games, and judge them by what was printed. The judge counts and reads each
+// verse by hand, and asks the program only who really did and saw what.
+import ./by_hand { Reading }
 import ./deeds { Deed }
-import ./listen
 import ./village { Person, leader, neighbors }
 
 const refrain = "Hì ri, HO ro!"
@@ -18,7 +18,10 @@ type Move =
   | pass
   | take_hint
 
-type Play { game: Game, length: Int, printed: List<Text> = [] }
+// A line that the player typed, and how many verses had been sung by then.
+data Offer { line: Text, at: Int }
+
+type Play { game: Game, length: Int, printed: List<Text> = [], offers: List<Offer> = [] }
 
 fn Play.new(seed: u32, length: Int) -> Play {
   var play = Play { game: Game(seed), length }
@@ -34,9 +37,14 @@ fn Play.enter(edit self, line: Str) {
   for text in @game.respond(line) { @printed.extend(text.lines().map(part => "{part}")) }
 }
 
+fn Play.offer(edit self, line: Str) {
+  @offers.push(Offer { line, at: @printed.count(text => text.starts_with("  All ")) })
+  @enter(line)
+}
+
 // Fills a line out to the song's length.
 fn Play.sing(edit self, start: Str) {
-  @enter(start + " O".repeat(max(@length - beats.count(start), 0)))
+  @offer(start + " O".repeat(max(@length - by_hand.beats(start), 0)))
 }
 
 fn Play.make(edit self, move: Move) {
@@ -48,9 +56,9 @@ fn Play.make(edit self, move: Move) {
     :insult(person) => @sing("{person.called} is a hag")
     :confess => @sing("Aye")
     :deny => @sing("No")
-    :miscount => @enter("la ".repeat(@length + 1))
+    :miscount => @offer("La" + " la".repeat(@length))
     :pass => @enter("/pass")
-    :take_hint => @enter(@game.respond("/hint")[0].cut_text(": ").1 else panic("no hint"))
+    :take_hint => @offer(@game.respond("/hint")[0].cut_text(": ").1 else panic("no hint"))
   }
 }
 
@@ -79,7 +87,7 @@ test "a leader who only passes, only flatters or picks on one woman seldom does"
   expect wins(turn => :tell(:effie, Deed.all[turn % 18])) <= 4
 }
 
-data Printed { singer: Person, words: Text }
+data Printed { singer: Person, words: Text, reading: Reading }
 
 // Reads the verses back from the screen, and expects the refrain after each.
 fn Play.verses(self) -> List<Printed> {
@@ -88,7 +96,11 @@ fn Play.verses(self) -> List<Printed> {
     for singer in Person.all {
       if line.strip_prefix("  {singer.called} ") is some(words) {
         expect @printed[at + 1] == "  All         {refrain}"
-        verses.push(Printed { singer, words: words.trim() })
+        verses.push(Printed {
+          singer,
+          words: words.trim(),
+          reading: by_hand.read(singer, words.trim()),
+        })
       }
     }
   }
@@ -97,52 +109,84 @@ fn Play.verses(self) -> List<Printed> {
   verses
 }
 
-// Naming someone teases her, unless it's the leader's praise.
 fn teased_in(verse: Printed) -> List<Person> {
-  if verse.singer == leader and not listen.hear(verse.words).praised.is_empty() { return [] }
-  Person.all.filter(person => person != verse.singer and verse.words.contains(person.called))
+  if verse.reading.gist is :tease { verse.reading.named } else { [] }
 }
 
-fn tells_of(verse: Printed, deed: Deed) -> Bool {
-  words = verse.words.replace(" my ", " her ").replace(" your ", " her ")
-  deed.phrases().any(phrase => words.contains(phrase))
+// An echo is a word of an earlier verse, or sums up its deed.
+fn is_echo_of(word: Text, heard: Printed) -> Bool {
+  by_hand.words(heard.words).has(word) or heard.reading.deeds.any(deed => deed.topic == word)
 }
 
 fn expect_honest(verse: Printed, earlier: [Printed], village: Village) {
+  expect verse.reading.gist is not :praise and verse.reading.named.size <= 1
   about = teased_in(verse).first() else verse.singer
-  for deed in Deed.all {
-    if tells_of(verse, deed) {
-      expect village.tales.any(tale => {
-        tale.about == about
-          and tale.deed == deed
-          and (about == verse.singer or tale.witnesses.has(verse.singer))
-      })
-    }
+  for deed in verse.reading.deeds {
+    expect village.tales.any(tale => {
+      tale.about == about
+        and tale.deed == deed
+        and (about == verse.singer or tale.witnesses.has(verse.singer))
+    })
   }
 
-  // A word that's thrown back was sung of the same woman, or sums up a deed that was.
-  (thrown, some(_)) = verse.words.cut('?') else return
-  word = thrown.lower_ascii()
-  expect earlier.any(heard => {
-    teased_in(heard).has(about)
-      and (beats.words(heard.words).has(word)
-        or Deed.all.any(deed => deed.topic == word and tells_of(heard, deed)))
-  })
+  word = verse.reading.echo else return
+  expect earlier.any(heard => teased_in(heard).has(about) and is_echo_of(word, heard))
+}
+
+// A neighbor answers the tease that she was given, and not some other.
+fn expect_answer(verse: Printed, tease: Printed) {
+  expect verse.reading.gist is :denial | :confession | :brush_off
+  if verse.reading.gist is :confession and not tease.reading.deeds.is_empty() {
+    expect verse.reading.deeds == tease.reading.deeds
+  }
+
+  // Hearsay may have no room for its word, which the answer then recalls.
+  is_bare = tease.singer != leader and tease.reading.deeds.is_empty() and tease.reading.echo is none
+  if verse.reading.echo is some(word) and not is_bare { expect is_echo_of(word, tease) }
+}
+
+data Debt { to: Person, tease: Printed }
+
+// A line is sung at once if it has the beats and names nobody who is owed an answer. Otherwise it's
+// refused.
+fn Play.expect_offers_judged(self, verses: [Printed], at: Int, owed: [Debt]) {
+  for index, offer in @offers {
+    if offer.at != at { continue }
+    named = by_hand.read(leader, offer.line).named
+    is_fair = by_hand.beats(offer.line) == @length and not owed.any(debt => named.has(debt.to))
+    is_sung = @offers.get(index + 1)?.at != at and verses.get(at)?.singer == leader
+    expect is_sung == is_fair
+    if is_sung { expect verses[at].words == offer.line }
+  }
 }
 
 fn Play.expect_rules(self) {
   verses = @verses()
-  var owed = Set<Person>()
+  var owed = List<Debt>()
   for at, verse in verses {
-    expect beats.count(verse.words) == @length
+    @expect_offers_judged(verses, at, owed)
+    expect by_hand.beats(verse.words) == @length
     if verse.singer != leader { expect_honest(verse, verses[..at], @game.village) }
-    _ = owed.swap_remove(verse.singer)
+
+    // Answers come in turn, and nobody answers who wasn't teased.
+    if owed.any(debt => debt.to == verse.singer) {
+      debt = owed.remove(0)
+      expect debt.to == verse.singer
+      if verse.singer != leader { expect_answer(verse, debt.tease) }
+    } else if verse.singer == leader {
+      expect owed.is_empty()
+    } else {
+      expect verse.reading.gist is :tease | :small_talk
+    }
+
     for person in teased_in(verse) {
-      expect not owed.has(person)
-      owed.add(person)
+      expect not owed.any(debt => debt.to == person)
+      owed.push(Debt { to: person, tease: verse })
     }
   }
 
+  @expect_offers_judged(verses, verses.size, owed)
+  expect owed.is_empty() or owed[0].to == leader
   if @is_over() {
     expect owed.is_empty()
     expect @is_won() == not @printed.any(line => line.contains(" leaving"))
@@ -180,6 +224,25 @@ test "long games keep the rules to the end" {
   }
 
   play.expect_rules()
+}
+
+// After two diversions, the leader may be asked for her answer while a neighbor waits behind her.
+test "a leader who pounces on a woman before her answer is refused" {
+  var refusals = 0
+  for seed in 0..40 {
+    var play = Play(u32(seed), 7 + seed % 6)
+    for person in [Person.morag, :effie] { play.make(:praise(person)) }
+    play.make(:tell_two(:kirsty, :una, :goat))
+    for person in play.verses().last_items(1).flat_map(teased_in) {
+      play.make(if seed % 2 == 0 { :banter(person) } else { :praise(person) })
+    }
+
+    play.make(:deny)
+    play.expect_rules()
+    refusals += play.printed.count(line => line.ends_with("until she's had her answer."))
+  }
+
+  expect refusals > 0
 }
 
 test "a refused line or a hint changes nothing that follows" (seed: u32) {
