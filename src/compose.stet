@@ -6,28 +6,11 @@ import random
 import unicode
 import ./deeds { Deed, reworded }
 import ./meter { Drafts }
-import ./song { Gossip }
+import ./song { Gossip, Meaning }
 import ./village { Person }
 
 // The shortest line that holds a name and a deed.
 pub const min_beats = 5
-
-// Only the meanings that hold a Deed put one into words. The others can give nothing away but the
-// word that they throw back.
-pub type Meaning =
-  | tell(Person, Deed)
-  | vouch(Person, Deed)
-  | repeat(Gossip)
-  | confess(Deed)
-  | volunteer(Deed)
-  | unburden(Deed)
-  | deny(Gossip)
-  | protest(Gossip)
-  | brush_off(Gossip)
-  | wave_away(Gossip)
-  | thank
-  | doubt_flattery
-  | work
 
 // `lyrics` is the song so far, whose phrases are avoided where there's a choice.
 pub fn words_for(meaning: Meaning, beats: Int, lyrics: Str, edit rng: random.Rng) -> Text {

@@ -3,6 +3,9 @@ import cli
 import io
 import ./game { Game }
 import ./screen
+import ./session
+import ./singers
+import ./song
 
 // Lead a work song around a table, and keep everyone willing until the cloth is done.
 data Options {
@@ -10,6 +13,9 @@ data Options {
 }
 
 Options is cli.Cli { seed as "--seed N" }
+
+// A neighbor's verse has no way into the song but by the phrase book.
+claim never uses song.Song.sing except [singers.sing, session.Session.lead]
 
 fn play(seed: u64) {
   var game = Game(seed), input = io.stdin()

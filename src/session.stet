@@ -1,11 +1,11 @@
 // One waulking, from the opening line until the cloth is done or somebody leaves.
 import random
 import ./beats
-import ./compose { Meaning }
+import ./compose
 import ./listen { Heard }
 import ./mood { Feeling, Mood }
 import ./singers
-import ./song { Gossip, Manner, Song, Tease, Verse, was_sung }
+import ./song { Gossip, Manner, Meaning, Song, Tease, Verse, was_sung }
 import ./village { Person, Village, leader, neighbors }
 
 // A verse does one unit of work on the cloth, and so does a laugh.

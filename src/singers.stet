@@ -1,25 +1,13 @@
 // What the neighbors choose to sing. Each goes by what she knows and has heard, and by her nature.
 import random
-import ./compose { Meaning }
+import ./compose
 import ./deeds { Deed }
 import ./mood { Barb, Feeling }
-import ./song { Gossip, Manner, Song, Tease, Verse, gossip_of, was_sung }
+import ./song { Gossip, Manner, Meaning, Song, Tease, Verse, gossip_of, has_source, was_sung }
 import ./village { Person }
 
-// A deed is put into words only by someone who did it or saw it. Anything else is an echo of an
-// earlier verse.
-pub spec fn has_source(singer: Person, meaning: Meaning, song: Song) -> Bool {
-  match meaning {
-    :tell(about, deed) | :vouch(about, deed) => song.village.knows(singer, about, deed)
-    :confess(deed) | :volunteer(deed) | :unburden(deed) => song.village.knows(singer, singer, deed)
-    :repeat(gossip) | :deny(gossip) | :protest(gossip) | :brush_off(gossip) | :wave_away(gossip) =>
-      was_sung(gossip, song.verses)
-    :thank | :doubt_flattery | :work => true
-  }
-}
-
 pub spec fn may_sing(singer: Person, meaning: Meaning, song: Song) -> Bool {
-  has_source(singer, meaning, song)
+  has_source(singer, meaning, song.village, song.verses)
     and if teased_by(meaning) is some(gossip) { not song.waiting.has(gossip.about) }
 }
 
@@ -43,6 +31,13 @@ fn mentioned_by(singer: Person, meaning: Meaning) -> Gossip? {
 pub fn sing(edit song: Song, singer: Person, meaning: Meaning, edit rng: random.Rng) {
   proved require may_sing(singer, meaning, song)
 
+  // Her words are the phrase book's, for the meaning that the song records.
+  claim before Song.sing(_, verse) {
+    verse.meaning == meaning
+      and last compose.words_for(meaning, _, _, _) returned found
+      and verse.words == found
+  }
+
   words = compose.words_for(meaning, song.beats, song.lyrics(), edit rng)
   var teases = List<Gossip>()
   if teased_by(meaning) is some(gossip) { teases.push(gossip) }
@@ -50,7 +45,14 @@ pub fn sing(edit song: Song, singer: Person, meaning: Meaning, edit rng: random.
   manner = if meaning is :vouch(_, _) { Manner.eyewitness } else { Manner.playful }
 
   // allow(slow-guard): counting the finished words again is what keeps a verse on the beat.
-  song.sing(Verse { singer, words, teases, mentions: mentioned_by(singer, meaning), manner })
+  song.sing(Verse {
+    singer,
+    words,
+    meaning,
+    teases,
+    mentions: mentioned_by(singer, meaning),
+    manner,
+  })
 }
 
 pub fn barb(song: Song, tease: Tease) -> Barb {

@@ -9,9 +9,27 @@ pub data Gossip { about: Person, deed: Deed?, word: Text? }
 
 pub type Manner = playful | cruel | eyewitness
 
+// What a neighbor can mean by a verse. Only the meanings that hold a Deed put one into words. The
+// others can give nothing away but the word that they throw back.
+pub type Meaning =
+  | tell(Person, Deed)
+  | vouch(Person, Deed)
+  | repeat(Gossip)
+  | confess(Deed)
+  | volunteer(Deed)
+  | unburden(Deed)
+  | deny(Gossip)
+  | protest(Gossip)
+  | brush_off(Gossip)
+  | wave_away(Gossip)
+  | thank
+  | doubt_flattery
+  | work
+
 pub data Verse {
   singer: Person,
   words: Text,
+  meaning: Meaning? = none,   // The leader's verses are in her own words, and have none.
   teases: List<Gossip> = [],  // Each woman in here is owed an answering verse.
   mentions: Gossip? = none,   // What the singer says about herself, to own it or to deny it.
   manner: Manner = :playful,
@@ -32,8 +50,15 @@ pub type Song {
 }
   // Every verse has the beats of the opening line.
   claim @verses.size > 0 and every verse in @verses { beats.count(verse.words) == @beats }
-  // A neighbor sings only what she knows, or what an earlier verse has sung.
+  // A neighbor tells or owns only what she did or saw, and echoes only what has been sung.
   claim every at, verse in @verses { is_honest(verse, @village, @verses[..at]) }
+  // No neighbor ever confesses to something that she didn't do, however often it's sung of her.
+  claim every verse in @verses {
+    if verse.singer != leader
+        and verse.meaning is some(:confess(deed) | :volunteer(deed) | :unburden(deed)) {
+      any tale in @village.tales { tale.about == verse.singer and tale.deed == deed }
+    }
+  }
   // Between two teasings of one woman, she has sung.
   claim every later in 0..@verses.size {
     every earlier in 0..later {
@@ -51,7 +76,9 @@ pub type Song {
         or any later in at + 1..@verses.size { @verses[later].singer == gossip.about }
     }
   }
-  claim every method { @refrain == old @refrain and @beats == old @beats }
+  claim every method {
+    @refrain == old @refrain and @beats == old @beats and @village == old @village
+  }
 
 spec fn is_teased(person: Person, verse: Verse) -> Bool {
   any gossip in verse.teases { gossip.about == person }
@@ -61,15 +88,42 @@ pub spec fn was_sung(gossip: Gossip, verses: [Verse]) -> Bool {
   any verse in verses { verse.teases.has(gossip) }
 }
 
-pub spec fn may_tell(singer: Person, gossip: Gossip, village: Village, earlier: [Verse]) -> Bool {
-  (gossip.deed is some(deed) and village.knows(singer, gossip.about, deed))
-    or was_sung(gossip, earlier)
+// A deed is put into words only by someone who did it or saw it. Anything else is an echo of an
+// earlier verse.
+pub spec fn has_source(
+  singer: Person,
+  meaning: Meaning,
+  village: Village,
+  earlier: [Verse],
+) -> Bool {
+  match meaning {
+    :tell(about, deed) | :vouch(about, deed) => village.knows(singer, about, deed)
+    :confess(deed) | :volunteer(deed) | :unburden(deed) => village.knows(singer, singer, deed)
+    :repeat(gossip) | :deny(gossip) | :protest(gossip) | :brush_off(gossip) | :wave_away(gossip) =>
+      was_sung(gossip, earlier)
+    :thank | :doubt_flattery | :work => true
+  }
+}
+
+// The record of a verse has all the gossip that its meaning holds, and no more.
+spec fn is_true_to(verse: Verse, meaning: Meaning) -> Bool {
+  match meaning {
+    :tell(about, deed) | :vouch(about, deed) =>
+      verse.teases == [gossip_of(about, deed)] and verse.mentions is none
+    :repeat(gossip) => verse.teases == [gossip] and verse.mentions is none
+    :confess(deed) | :volunteer(deed) | :unburden(deed) =>
+      verse.teases.is_empty() and verse.mentions == gossip_of(verse.singer, deed)
+    :deny(gossip) | :protest(gossip) | :brush_off(gossip) | :wave_away(gossip) =>
+      verse.teases.is_empty() and verse.mentions == gossip
+    :thank | :doubt_flattery | :work => verse.teases.is_empty() and verse.mentions is none
+  }
 }
 
 pub spec fn is_honest(verse: Verse, village: Village, earlier: [Verse]) -> Bool {
   verse.singer == leader
-    or ((every gossip in verse.teases { may_tell(verse.singer, gossip, village, earlier) })
-      and if verse.mentions is some(own) { may_tell(verse.singer, own, village, earlier) })
+    or (verse.meaning is some(meaning)
+      and has_source(verse.singer, meaning, village, earlier)
+      and is_true_to(verse, meaning))
 }
 
 // The leader's opening line sets the beat.
