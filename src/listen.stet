@@ -1,19 +1,35 @@
 // Works out what the table makes of a line in the player's own words.
 import ./beats
 import ./deeds { Deed }
-import ./song { Gossip }
-import ./village { Person, neighbors }
+import ./song { Gossip, teases_each_once }
+import ./village { Person, leader, neighbors }
 import ./vocabulary
 
-// No neighbor appears twice in here.
 pub data Heard { teases: List<Gossip> = [], praised: List<Person> = [], is_cruel: Bool = false }
 
 type Tone = cruel(Text) | tale(Deed, Text) | kind
 
 pub fn hear(line: Str) -> Heard {
+  // Only neighbors are teased or praised, and none is both, or is teased twice.
+  claim teases_each_once(result.teases) and not result.praised.has(leader)
+  claim every gossip in result.teases {
+    gossip.about != leader and not result.praised.has(gossip.about)
+  }
+
   words = beats.words(line)
   var heard = Heard {}
-  for (about, clause) in clauses(words) {
+  found = clauses(words)
+  for at, (about, clause) in found {
+    invariant teases_each_once(heard.teases)
+    invariant every gossip in heard.teases { not heard.praised.has(gossip.about) }
+    invariant every gossip in heard.teases {
+      any done in 0..at { found[done].0 == gossip.about }
+    }
+
+    invariant every person in heard.praised {
+      any done in 0..at { found[done].0 == person }
+    }
+
     // In "Morag and Una rode the goat", Morag's part says nothing, so the whole line counts.
     match tone(clause) else tone(words) {
       some(:kind) => heard.praised.push(about)
@@ -48,16 +64,31 @@ pub fn plea(line: Str) -> Plea? {
 pub fn named(line: Str) -> List<Person> { clauses(beats.words(line)).map(((about, _)) => about) }
 
 fn neighbor_called(word: Str) -> Person? {
+  claim result != leader
+
   (name, _) = word.cut('\'')
   plain = beats.without_accents(name)
   neighbors.first_where(neighbor => neighbor.name == plain)
 }
 
+spec fn names_each_once(parts: [(Person, List<Text>)]) -> Bool {
+  every later in 0..parts.size {
+    parts[later].0 != leader and every earlier in 0..later { parts[earlier].0 != parts[later].0 }
+  }
+}
+
 // Gives each neighbor the words from her name to the next new name. The first also gets those that
 // come before hers.
 fn clauses(words: [Text]) -> List<(Person, List<Text>)> {
+  claim names_each_once(result)
+
   var found = List<(Person, List<Text>)>(), subject: Person? = none, clause = List<Text>()
   for word in words {
+    invariant names_each_once(found)
+    invariant if subject is some(about) {
+      about != leader and every part in found { part.0 != about }
+    }
+
     if neighbor_called(word) is some(next)
         and next != subject
         and not found.any(((about, _)) => about == next) {

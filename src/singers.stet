@@ -8,7 +8,9 @@ import ./village { Person }
 
 pub spec fn may_sing(singer: Person, meaning: Meaning, song: Song) -> Bool {
   has_source(singer, meaning, song.village, song.verses)
-    and if teased_by(meaning) is some(gossip) { not song.waiting.has(gossip.about) }
+    and if teased_by(meaning) is some(gossip) {
+      gossip.about != singer and not song.waiting.has(gossip.about)
+    }
 }
 
 fn teased_by(meaning: Meaning) -> Gossip? {

@@ -59,6 +59,10 @@ pub type Song {
       any tale in @village.tales { tale.about == verse.singer and tale.deed == deed }
     }
   }
+  // No verse teases one woman twice, or teases its own singer.
+  claim every verse in @verses {
+    teases_each_once(verse.teases) and not is_teased(verse.singer, verse)
+  }
   // Between two teasings of one woman, she has sung.
   claim every later in 0..@verses.size {
     every earlier in 0..later {
@@ -79,6 +83,12 @@ pub type Song {
   claim every method {
     @refrain == old @refrain and @beats == old @beats and @village == old @village
   }
+
+pub spec fn teases_each_once(teases: [Gossip]) -> Bool {
+  every later in 0..teases.size {
+    every earlier in 0..later { teases[earlier].about != teases[later].about }
+  }
+}
 
 spec fn is_teased(person: Person, verse: Verse) -> Bool {
   any gossip in verse.teases { gossip.about == person }
@@ -129,6 +139,7 @@ pub spec fn is_honest(verse: Verse, village: Village, earlier: [Verse]) -> Bool 
 // The leader's opening line sets the beat.
 pub fn Song.open(take village: Village, take refrain: Text, take opening: Verse) -> Song {
   proved require opening.singer == leader
+  proved require teases_each_once(opening.teases) and not is_teased(leader, opening)
   claim result.refrain == old refrain and result.verses == [old opening]
 
   waiting = opening.teases.map(gossip => gossip.about)
@@ -139,6 +150,7 @@ pub fn Song.open(take village: Village, take refrain: Text, take opening: Verse)
 pub fn Song.sing(edit self, take verse: Verse) {
   require beats.count(verse.words) == @beats
   proved require is_honest(verse, @village, @verses)
+  proved require teases_each_once(verse.teases) and not is_teased(verse.singer, verse)
   proved require every gossip in verse.teases { not @waiting.has(gossip.about) }
   claim @verses == old @verses + [old verse]
 
