@@ -11,6 +11,8 @@ type Stage = wants_refrain | wants_opening(refrain: Text) | singing(Session) | o
 type Command = help | who | hint | pass | quit
 
 pub type Game { village: Village, rng: random.Rng, stage: Stage = :wants_refrain }
+  // Every neighbor whose answer is due has given it before the player is asked for a line.
+  claim if @stage is :singing(waulking) { waulking.is_leaders_turn() }
 
 pub fn Game.new(seed: u64) -> Game {
   var rng = random.new(seed)

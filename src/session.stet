@@ -5,7 +5,7 @@ import ./compose
 import ./listen { Heard }
 import ./mood { Feeling, Mood }
 import ./singers
-import ./song { Gossip, Manner, Meaning, Song, Tease, Verse, was_sung }
+import ./song { Gossip, Manner, Meaning, Song, Tease, Verse }
 import ./village { Person, Village, leader, neighbors }
 
 // A verse does one unit of work on the cloth, and so does a laugh.
@@ -54,6 +54,11 @@ pub type Session {
   rng: random.Rng,
 }
 
+// The player is asked for a line only when no neighbor's answer is due.
+pub spec fn Session.is_leaders_turn(self) -> Bool {
+  @song.waiting.is_empty() or @song.waiting[0].gossip.about == leader
+}
+
 // A refrain that named a neighbor would tease her again each time that it came round.
 pub fn check_refrain(refrain: Str) {
   if beats.count(refrain) == 0 { fail Refusal.silent_refrain }
@@ -61,6 +66,8 @@ pub fn check_refrain(refrain: Str) {
 }
 
 pub fn Session.open(village: Village, refrain: Str, line: Str, rng: random.Rng) -> Session {
+  claim if succeeds { result.is_leaders_turn() }
+
   check_refrain(refrain)
   if not beats.is_countable(line) { fail Refusal.uncountable }
   if beats.count(line) < compose.min_beats { fail Refusal.too_short }
@@ -82,6 +89,9 @@ fn leaders_verse(line: Str, heard: Heard) -> Verse {
 // Sings a line of the player's, and all that follows until it's her turn again. If she has been
 // teased, the line is her answer.
 pub fn Session.lead(edit self, line: Str) {
+  proved require @is_leaders_turn()
+  claim @is_leaders_turn()
+
   // A line that's refused costs nothing.
   claim if fails { identical(self, old self) }
 
@@ -89,7 +99,7 @@ pub fn Session.lead(edit self, line: Str) {
   if beats.count(line) != @song.beats { fail Refusal.off_beat(@song.beats) }
   heard = listen.hear(line)
   named = heard.teases.map(gossip => gossip.about) + heard.praised
-  if named.first_where(person => @song.waiting.has(person)) is some(person) {
+  if named.first_where(person => @song.is_waiting(person)) is some(person) {
     fail Refusal.owed_answer(person)
   }
 
@@ -115,6 +125,7 @@ pub fn Session.lead(edit self, line: Str) {
 // Hands this round's lead to a neighbor. They take it in turn, sunwise.
 pub fn Session.pass(edit self) {
   claim fails == not (old @song).waiting.is_empty()
+  claim if succeeds { @is_leaders_turn() }
   claim if fails { identical(self, old self) }
 
   if not @song.waiting.is_empty() { fail Refusal.must_answer }
@@ -147,7 +158,12 @@ fn Session.weigh_plea(edit self, plea: listen.Plea, witness: Person) {
 }
 
 fn Session.follow(edit self, heard: Heard) {
+  proved require every person in heard.praised { not @song.is_waiting(person) }
+  claim @is_leaders_turn()
+
   for person in heard.praised {
+    invariant every other in heard.praised { not @song.is_waiting(other) }
+
     feeling = @moods[seat(person)].take_praise(@round)
     @sing(person, if feeling is :warmed { :thank } else { :doubt_flattery })
     @events.push(:felt(person, feeling))
@@ -158,6 +174,8 @@ fn Session.follow(edit self, heard: Heard) {
 
 // Stops early if the leader is the next to answer.
 fn Session.hear_answers(edit self) {
+  claim @is_leaders_turn()
+
   while @song.due() is some(tease) {
     if tease.gossip.about == leader { return }
     @answer(tease)
@@ -167,7 +185,7 @@ fn Session.hear_answers(edit self) {
 }
 
 fn Session.answer(edit self, tease: Tease) {
-  proved require was_sung(tease.gossip, @song.verses)
+  proved require @song.due() == tease
 
   singer = tease.gossip.about
   feeling = @moods[seat(singer)].take_tease(singers.barb(@song, tease), @round)
@@ -186,7 +204,7 @@ fn Session.answer(edit self, tease: Tease) {
 
 // A diversion takes two verses: one to brush off the gossip, and one to tease someone else.
 fn Session.divert(edit self, gossip: Gossip, feeling: Feeling, tease: Meaning) {
-  proved require was_sung(gossip, @song.verses) and singers.may_sing(gossip.about, tease, @song)
+  proved require @song.due()?.gossip == gossip and singers.may_tease(gossip.about, tease, @song)
 
   @sing(gossip.about, :brush_off(gossip))
   @events.push(:felt(gossip.about, feeling))
@@ -206,7 +224,7 @@ fn Session.challenge(edit self, denied: Gossip) {
 // Returns the tease that a singer will turn on someone else, if she wants to and has one.
 fn Session.diversion(edit self, singer: Person, feeling: Feeling) -> Meaning? {
   claim identical(@song, old @song)
-  claim if result is some(meaning) { singers.may_sing(singer, meaning, @song) }
+  claim if result is some(meaning) { singers.may_tease(singer, meaning, @song) }
 
   if not @has_room_for_more() or not singers.wants_to_divert(singer, feeling, edit @rng) {
     return none
@@ -230,6 +248,7 @@ fn Session.fair_game(self) -> List<Person> {
 
 fn Session.sing(edit self, singer: Person, meaning: Meaning) {
   proved require singers.may_sing(singer, meaning, @song)
+  claim singers.has_sung(singer, meaning, old @song, @song)
 
   singers.sing(edit @song, singer, meaning, edit @rng)
   @moods[seat(singer)].join_in(@round)

@@ -76,7 +76,7 @@ fn leader_teased() -> Session {
     var session = Session.open(village, "Hi ro", "Morag is so kind", random.new(seed))
     session.lead("Effie is so kind")
     session.lead("Kirsty, Una, well?")
-    if session.song.waiting == [leader] { return session }
+    if session.song.waiting.map(tease => tease.gossip.about) == [leader] { return session }
   }
 
   panic("Kirsty never diverted")
@@ -101,12 +101,7 @@ test "the leader's confession cheers the table, and her denial annoys the witnes
 
 test "the leader can divert, but not to someone who is owed an answer" {
   var session = leader_teased()
-  session.song.sing(Verse {
-    singer: :morag,
-    words: "Una, tell us more",
-    teases: [session.song.verses[4].teases[1]],
-  })
-
+  session.sing(:morag, :repeat(session.song.verses[4].teases[1]))
   expect session.lead("Una, what of you?") fails Refusal.owed_answer(:una)
   expect session.lead("Una is so kind") fails Refusal.owed_answer(:una)
   session.lead("Ishbel, what of you?")

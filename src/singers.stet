@@ -3,13 +3,44 @@ import random
 import ./compose
 import ./deeds { Deed }
 import ./mood { Barb, Feeling }
-import ./song { Gossip, Manner, Meaning, Song, Tease, Verse, gossip_of, has_source, was_sung }
+import ./song {
+  Gossip, Manner, Meaning, Song, Tease, Verse, gossip_of, has_source, is_reply, was_sung,
+}
 import ./village { Person }
 
 pub spec fn may_sing(singer: Person, meaning: Meaning, song: Song) -> Bool {
   has_source(singer, meaning, song.village, song.verses)
+    and is_in_turn(singer, meaning, song)
     and if teased_by(meaning) is some(gossip) {
-      gossip.about != singer and not song.waiting.has(gossip.about)
+      gossip.about != singer and not song.is_waiting(gossip.about)
+    }
+}
+
+// A tease that she may sing, once she has no answer left to give.
+pub spec fn may_tease(singer: Person, meaning: Meaning, song: Song) -> Bool {
+  has_source(singer, meaning, song.village, song.verses)
+    and teased_by(meaning) is some(gossip)
+    and gossip.about != singer
+    and not song.is_waiting(gossip.about)
+}
+
+// Someone who has been teased sings nothing but her answer, and that only when it's due.
+spec fn is_in_turn(singer: Person, meaning: Meaning, song: Song) -> Bool {
+  not song.is_waiting(singer)
+    or (song.waiting.first() is some(tease)
+      and tease.gossip.about == singer
+      and is_reply(meaning, tease.gossip))
+}
+
+pub spec fn has_sung(singer: Person, meaning: Meaning, before: Song, after: Song) -> Bool {
+  after.verses.last() is some(verse)
+    and after.follows_from(before, verse)
+    and verse.singer == singer
+    and verse.meaning == meaning
+    and if teased_by(meaning) is some(gossip) {
+      verse.teases == [gossip]
+    } else {
+      verse.teases.is_empty()
     }
 }
 
@@ -32,6 +63,7 @@ fn mentioned_by(singer: Person, meaning: Meaning) -> Gossip? {
 // Every verse of a neighbor's comes through here.
 pub fn sing(edit song: Song, singer: Person, meaning: Meaning, edit rng: random.Rng) {
   proved require may_sing(singer, meaning, song)
+  claim has_sung(singer, meaning, old song, song)
 
   // Her words are the phrase book's, for the meaning that the song records.
   claim before Song.sing(_, verse) {
@@ -89,7 +121,8 @@ pub fn wants_to_divert(singer: Person, feeling: Feeling, edit rng: random.Rng) -
 
 // Chooses an answer to some gossip, for a singer who isn't turning it on someone else.
 pub fn answer(song: Song, gossip: Gossip, feeling: Feeling, edit rng: random.Rng) -> Meaning {
-  claim if was_sung(gossip, song.verses) { may_sing(gossip.about, result, song) }
+  claim is_reply(result, gossip)
+  claim if song.due()?.gossip == gossip { may_sing(gossip.about, result, song) }
 
   singer = gossip.about
   is_frank = rng.below(10) < frankness(singer)
@@ -129,9 +162,9 @@ fn untold_deed(song: Song, singer: Person) -> Deed? {
 pub fn witness(song: Song, about: Person, deed: Deed, listeners: [Person]) -> Person? {
   claim if result is some(person) { may_sing(person, :vouch(about, deed), song) }
 
-  if song.waiting.has(about) { return none }
+  if song.is_waiting(about) { return none }
   listeners.first_where(person => {
-    person != about and not song.waiting.has(person) and song.village.knows(person, about, deed)
+    person != about and not song.is_waiting(person) and song.village.knows(person, about, deed)
   })
 }
 
@@ -146,9 +179,9 @@ pub fn tease(
   is_hurt: Bool,
   edit rng: random.Rng,
 ) -> Meaning? {
-  claim if result is some(meaning) { may_sing(singer, meaning, song) }
+  claim if result is some(meaning) { may_tease(singer, meaning, song) }
 
-  fair_game = targets.filter(target => target != singer and not song.waiting.has(target))
+  fair_game = targets.filter(target => target != singer and not song.is_waiting(target))
   choices = seen(song, singer, fair_game, is_hurt) + overheard(song, singer, fair_game)
   at = try rng.weighted(choices.map(choice => F64(choice.weight)))
   choices[at].meaning

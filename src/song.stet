@@ -46,7 +46,7 @@ pub type Song {
   pub readonly refrain: Text,
   pub readonly beats: Int,
   pub readonly verses: List<Verse>,
-  pub readonly waiting: List<Person>,  // Those who are owed an answer, first teased first.
+  pub readonly waiting: List<Tease>,  // The teases that are still to be answered, oldest first.
 }
   // Every verse has the beats of the opening line.
   claim @verses.size > 0 and every verse in @verses { beats.count(verse.words) == @beats }
@@ -63,26 +63,53 @@ pub type Song {
   claim every verse in @verses {
     teases_each_once(verse.teases) and not is_teased(verse.singer, verse)
   }
-  // Between two teasings of one woman, she has sung.
+  // Once a woman is teased, she isn't teased again until she has answered, and she sings nothing
+  // else before that answer.
   claim every later in 0..@verses.size {
     every earlier in 0..later {
-      every gossip in @verses[later].teases {
-        if is_teased(gossip.about, @verses[earlier]) {
-          any between in earlier + 1..later { @verses[between].singer == gossip.about }
+      every gossip in @verses[earlier].teases {
+        if is_teased(gossip.about, @verses[later])
+            or (@verses[later].singer == gossip.about and not answers(@verses[later], gossip)) {
+          any between in earlier + 1..later { answers(@verses[between], gossip) }
         }
       }
     }
   }
-  // Anyone who has been teased has since sung, or is still waiting to.
+  // Every tease has since been answered, or is still waiting.
   claim every at, verse in @verses {
     every gossip in verse.teases {
-      @waiting.has(gossip.about)
-        or any later in at + 1..@verses.size { @verses[later].singer == gossip.about }
+      (any tease in @waiting { tease.gossip == gossip })
+        or any later in at + 1..@verses.size { answers(@verses[later], gossip) }
+    }
+  }
+  // Only what was sung waits for an answer, and no woman has two answers to give.
+  claim every tease in @waiting { was_sung(tease.gossip, @verses) }
+  claim every later in 0..@waiting.size {
+    every earlier in 0..later {
+      @waiting[earlier].gossip.about != @waiting[later].gossip.about
     }
   }
   claim every method {
     @refrain == old @refrain and @beats == old @beats and @village == old @village
   }
+
+// A neighbor answers by denying that very gossip, brushing it off or confessing its deed. Banter
+// has no deed, so there she may own up to another. Any words of the leader's will do.
+pub spec fn answers(verse: Verse, gossip: Gossip) -> Bool {
+  verse.singer == gossip.about and match verse.meaning {
+    some(meaning) => is_reply(meaning, gossip)
+    none => verse.singer == leader and verse.mentions == gossip
+  }
+}
+
+pub spec fn is_reply(meaning: Meaning, gossip: Gossip) -> Bool {
+  match meaning {
+    :deny(heard) | :protest(heard) | :brush_off(heard) | :wave_away(heard) => heard == gossip
+    :confess(deed) | :unburden(deed) => gossip.deed == deed
+    :volunteer(_) => gossip.deed is none
+    :tell(_, _) | :vouch(_, _) | :repeat(_) | :thank | :doubt_flattery | :work => false
+  }
+}
 
 pub spec fn teases_each_once(teases: [Gossip]) -> Bool {
   every later in 0..teases.size {
@@ -142,39 +169,49 @@ pub fn Song.open(take village: Village, take refrain: Text, take opening: Verse)
   proved require teases_each_once(opening.teases) and not is_teased(leader, opening)
   claim result.refrain == old refrain and result.verses == [old opening]
 
-  waiting = opening.teases.map(gossip => gossip.about)
+  waiting = teases_in(opening)
   Song { village, refrain, beats: beats.count(opening.words), verses: [opening], waiting }
 }
 
-// Adds a verse, which counts as its singer's answer if she was owed one.
+fn teases_in(verse: Verse) -> List<Tease> {
+  verse.teases.map(gossip => Tease { by: verse.singer, gossip, manner: verse.manner })
+}
+
+// The song has gained this one verse. Its singer waits no longer, and those whom it teases do.
+pub spec fn Song.follows_from(self, before: Song, verse: Verse) -> Bool {
+  @verses == before.verses + [verse]
+    and @village == before.village
+    and @refrain == before.refrain
+    and @beats == before.beats
+    and every person: Person {
+      @is_waiting(person)
+        == (is_teased(person, verse) or (person != verse.singer and before.is_waiting(person)))
+    }
+}
+
+// Adds a verse. If its singer is owed an answer, it has to be her turn, and this her answer.
 pub fn Song.sing(edit self, take verse: Verse) {
   require beats.count(verse.words) == @beats
   proved require is_honest(verse, @village, @verses)
   proved require teases_each_once(verse.teases) and not is_teased(verse.singer, verse)
-  proved require every gossip in verse.teases { not @waiting.has(gossip.about) }
-  claim @verses == old @verses + [old verse]
+  proved require every gossip in verse.teases { not @is_waiting(gossip.about) }
+  proved require if @is_waiting(verse.singer) { answers(verse, @waiting[0].gossip) }
+  claim @follows_from(old self, old verse)
 
-  @waiting.retain(person => person != verse.singer)
-  @waiting.extend(verse.teases.map(gossip => gossip.about))
+  if @is_waiting(verse.singer) { @waiting.remove(0) }
+  @waiting.append(teases_in(verse))
   @verses.push(verse)
 }
 
-// Returns the tease that has waited longest for its answer.
-pub fn Song.due(self) -> Tease? {
-  claim (result is none) == @waiting.is_empty()
-  claim if result is some(tease) {
-    tease.gossip.about == @waiting[0] and was_sung(tease.gossip, @verses)
-  }
+// Whether she has been teased, and has yet to answer.
+pub fn Song.is_waiting(self, person: Person) -> Bool {
+  claim result == any tease in @waiting { tease.gossip.about == person }
 
-  person = try @waiting.first()
-  for verse in reverse @verses {
-    if verse.teases.first_where(gossip => gossip.about == person) is some(gossip) {
-      return Tease { by: verse.singer, gossip, manner: verse.manner }
-    }
-  }
-
-  panic("only a verse puts someone on the waiting list")
+  @waiting.any(tease => tease.gossip.about == person)
 }
+
+// Returns the tease that has waited longest for its answer.
+pub fn Song.due(self) -> Tease? { @waiting.first() }
 
 // Counts the times that its subject has owned or denied this gossip, in whatever words it came.
 pub fn Song.times_answered(self, gossip: Gossip) -> Int {

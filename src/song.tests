@@ -8,33 +8,35 @@ fn teasing_two() -> Song {
 
 expect teasing_two().beats == 7
 
+fn denial(gossip: Gossip) -> Verse {
+  words = "Not a word will pass my lips"
+  Verse { singer: gossip.about, words, meaning: :deny(gossip), mentions: gossip }
+}
+
+fn Song.queue(self) -> List<Person> { @waiting.map(tease => tease.gossip.about) }
+
 test "those who are teased answer in the order that they were named" {
   var song = teasing_two()
   expect song.due() == Tease { by: leader, gossip: banter(:morag), manner: :playful }
 
-  song.sing(Verse { singer: :morag, words: "Not a word will pass my lips" })
-  expect song.waiting == [:una]
+  song.sing(denial(banter(:morag)))
+  expect song.queue() == [:una]
 
-  song.sing(Verse { singer: :una, words: "Nor will any word pass mine" })
+  song.sing(denial(banter(:una)))
   expect song.due() is none
 }
 
 test "someone who has answered can be teased again, and goes to the back" {
   var song = teasing_two()
-  song.sing(Verse { singer: :morag, words: "Not a word will pass my lips" })
+  song.sing(denial(banter(:morag)))
   gossip = Gossip { about: :morag, deed: :goat, word: "goat" }
   song.sing(Verse { singer: leader, words: "Morag rode the goat to town", teases: [gossip] })
-  expect song.waiting == [:una, :morag]
+  expect song.queue() == [:una, :morag]
 }
 
 test "a deed is answered whatever word it came by, and banter only for its own word" {
   var song = teasing_two()
-  song.sing(Verse {
-    singer: :morag,
-    words: "Not a word will pass my lips",
-    mentions: banter(:morag),
-  })
-
+  song.sing(denial(banter(:morag)))
   expect song.times_answered(banter(:morag)) == 1
   expect song.times_answered(Gossip { ..banter(:morag), word: "herring" }) == 0
 
