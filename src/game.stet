@@ -35,6 +35,8 @@ pub fn Game.prompt(self) -> Text? {
 }
 
 pub fn Game.respond(edit self, typed: [u8]) -> List<Text> {
+  claim terminates
+
   text = typed.utf8() else return [screen.unprintable]
   line = unicode.trim(text)
   if line.char_list().any(c => c != '\t' and c.is_unsafe_to_print()) { return [screen.unprintable] }

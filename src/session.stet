@@ -53,6 +53,15 @@ pub type Session {
   events: List<Event> = [],
   rng: random.Rng,
 }
+  claim 0 <= @diversions <= max_diversions
+
+// The verses that are sure to come, and the two that each further diversion or challenge would add.
+spec fn Session.verses_ahead(self) -> Int {
+  @song.waiting.size + 2 * (max_diversions - @diversions)
+}
+
+// The most verses that the song can have before the leader sings again.
+spec fn Session.longest(self) -> Int { @song.verses.size + @verses_ahead() }
 
 // The player is asked for a line only when no neighbor's answer is due.
 pub spec fn Session.is_leaders_turn(self) -> Bool {
@@ -91,6 +100,15 @@ fn leaders_verse(line: Str, heard: Heard) -> Verse {
 pub fn Session.lead(edit self, line: Str) {
   proved require @is_leaders_turn()
   claim @is_leaders_turn()
+
+  // The answers come to an end: one from each woman who is named or was waiting, and two more
+  // verses for each of at most two diversions or challenges.
+  claim @song.verses.size - (old @song).verses.size
+    <= 1
+      + listen.hear(line).teases.size
+      + listen.hear(line).praised.size
+      + (old @song).waiting.size
+      + 4
 
   // A line that's refused costs nothing.
   claim if fails { identical(self, old self) }
@@ -160,8 +178,10 @@ fn Session.weigh_plea(edit self, plea: listen.Plea, witness: Person) {
 fn Session.follow(edit self, heard: Heard) {
   proved require every person in heard.praised { not @song.is_waiting(person) }
   claim @is_leaders_turn()
+  claim @song.verses.size <= (old self).longest() + heard.praised.size
 
-  for person in heard.praised {
+  for at, person in heard.praised {
+    invariant @longest() == (old self).longest() + at
     invariant every other in heard.praised { not @song.is_waiting(other) }
 
     feeling = @moods[seat(person)].take_praise(@round)
@@ -175,8 +195,12 @@ fn Session.follow(edit self, heard: Heard) {
 // Stops early if the leader is the next to answer.
 fn Session.hear_answers(edit self) {
   claim @is_leaders_turn()
+  claim @song.verses.size <= (old self).longest()
 
   while @song.due() is some(tease) {
+    decreases @verses_ahead()
+    invariant @longest() == (old self).longest()
+
     if tease.gossip.about == leader { return }
     @answer(tease)
   }
@@ -186,6 +210,15 @@ fn Session.hear_answers(edit self) {
 
 fn Session.answer(edit self, tease: Tease) {
   proved require @song.due() == tease
+  claim @song.verses.size > (old @song).verses.size and @longest() == (old self).longest()
+
+  // If she points to a better tale, she goes straight on to tease someone else.
+  spec at = (old @song).verses.size
+  claim if @song.verses[at].meaning is some(:brush_off(_)) {
+    @song.verses.size == at + 2
+      and @song.verses[at + 1].singer == tease.gossip.about
+      and not @song.verses[at + 1].teases.is_empty()
+  }
 
   singer = tease.gossip.about
   feeling = @moods[seat(singer)].take_tease(singers.barb(@song, tease), @round)
@@ -205,6 +238,7 @@ fn Session.answer(edit self, tease: Tease) {
 // A diversion takes two verses: one to brush off the gossip, and one to tease someone else.
 fn Session.divert(edit self, gossip: Gossip, feeling: Feeling, tease: Meaning) {
   proved require @song.due()?.gossip == gossip and singers.may_tease(gossip.about, tease, @song)
+  proved require @diversions < max_diversions
 
   @sing(gossip.about, :brush_off(gossip))
   @events.push(:felt(gossip.about, feeling))
@@ -224,7 +258,11 @@ fn Session.challenge(edit self, denied: Gossip) {
 // Returns the tease that a singer will turn on someone else, if she wants to and has one.
 fn Session.diversion(edit self, singer: Person, feeling: Feeling) -> Meaning? {
   claim identical(@song, old @song)
-  claim if result is some(meaning) { singers.may_tease(singer, meaning, @song) }
+  claim if result is some(meaning) {
+    singers.may_tease(singer, meaning, @song) and @diversions < max_diversions
+  }
+
+  claim @diversions == old @diversions
 
   if not @has_room_for_more() or not singers.wants_to_divert(singer, feeling, edit @rng) {
     return none

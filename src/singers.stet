@@ -121,7 +121,7 @@ pub fn wants_to_divert(singer: Person, feeling: Feeling, edit rng: random.Rng) -
 
 // Chooses an answer to some gossip, for a singer who isn't turning it on someone else.
 pub fn answer(song: Song, gossip: Gossip, feeling: Feeling, edit rng: random.Rng) -> Meaning {
-  claim is_reply(result, gossip)
+  claim is_reply(result, gossip) and result is not :brush_off(_)
   claim if song.due()?.gossip == gossip { may_sing(gossip.about, result, song) }
 
   singer = gossip.about

@@ -183,6 +183,10 @@ pub spec fn Song.follows_from(self, before: Song, verse: Verse) -> Bool {
     and @village == before.village
     and @refrain == before.refrain
     and @beats == before.beats
+    and @waiting.size
+      == before.waiting.size
+        + verse.teases.size
+        - (if before.is_waiting(verse.singer) { 1 } else { 0 })
     and every person: Person {
       @is_waiting(person)
         == (is_teased(person, verse) or (person != verse.singer and before.is_waiting(person)))
