@@ -13,6 +13,8 @@ type Command = help | who | hint | pass | quit
 pub type Game { village: Village, rng: random.Rng, stage: Stage = :wants_refrain }
   // Every neighbor whose answer is due has given it before the player is asked for a line.
   claim if @stage is :singing(waulking) { waulking.is_leaders_turn() }
+  // A refrain that was accepted can't later be held against the opening line.
+  claim if @stage is :wants_opening(refrain) { session.is_refrain(refrain) }
 
 pub fn Game.new(seed: u64) -> Game {
   var rng = random.new(seed)
@@ -34,12 +36,36 @@ pub fn Game.prompt(self) -> Text? {
   }
 }
 
+// Returns none for broken text, or a line with control characters.
+fn plain_line(typed: [u8]) -> Str? {
+  line = unicode.trim(try typed.utf8())
+  if line.char_list().any(c => c != '\t' and c.is_unsafe_to_print()) { return none }
+  line
+}
+
+spec fn Game.accepts(self, line: Str) -> Bool {
+  match @stage {
+    :wants_refrain => session.is_refrain(line)
+    :wants_opening(_) => session.is_opening(line)
+    :singing(waulking) => waulking.accepts(line)
+    :over => false
+  }
+}
+
 pub fn Game.respond(edit self, typed: [u8]) -> List<Text> {
   claim terminates
 
-  text = typed.utf8() else return [screen.unprintable]
-  line = unicode.trim(text)
-  if line.char_list().any(c => c != '\t' and c.is_unsafe_to_print()) { return [screen.unprintable] }
+  // At every stage, a line that keeps the rules is taken, and any other leaves the game as it was.
+  claim if plain_line(typed) is none { identical(self, old self) }
+  claim if plain_line(typed) is some(line) and not line.starts_with("/") {
+    if not line.is_empty() and (old self).accepts(line) {
+      Game.take_line(_, line) returned _
+    } else {
+      identical(self, old self)
+    }
+  }
+
+  line = plain_line(typed) else return [screen.unprintable]
   if line.is_empty() { return [] }
   if line.strip_prefix("/") is some(name) {
     return @obey(Command.from_name(name.lower_ascii()) else :help)
@@ -73,6 +99,20 @@ fn Game.obey(edit self, command: Command) -> List<Text> {
 }
 
 fn Game.take_line(edit self, line: Str) {
+  claim succeeds == (old self).accepts(line)
+  claim if fails { identical(self, old self) }
+  claim if succeeds {
+    match old @stage {
+      :wants_refrain => @stage is :wants_opening(refrain) and refrain == line
+      :wants_opening(refrain) => @stage is :singing(waulking)
+        and waulking.song.refrain == refrain
+        and waulking.has_line_at(0, line)
+      :singing(before) =>
+        @stage is :singing(waulking) and waulking.has_line_at(before.song.verses.size, line)
+      :over => false
+    }
+  }
+
   match edit @stage {
     :wants_refrain => {
       session.check_refrain(line)

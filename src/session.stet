@@ -54,6 +54,7 @@ pub type Session {
   rng: random.Rng,
 }
   claim 0 <= @diversions <= max_diversions
+  claim every method { @song.continues(old @song) }
 
 // The verses that are sure to come, and the two that each further diversion or challenge would add.
 spec fn Session.verses_ahead(self) -> Int {
@@ -69,13 +70,45 @@ pub spec fn Session.is_leaders_turn(self) -> Bool {
 }
 
 // A refrain that named a neighbor would tease her again each time that it came round.
+pub spec fn is_refrain(line: Str) -> Bool {
+  beats.count(line) != 0 and listen.named(line).is_empty()
+}
+
+pub spec fn is_opening(line: Str) -> Bool { beats.is_countable(line) and beats.count(line) >= 5 }
+
+// A later line has the song's beats, and leaves out anyone who is still to answer.
+pub spec fn Session.accepts(self, line: Str) -> Bool {
+  heard = listen.hear(line)
+  beats.is_countable(line)
+    and beats.count(line) == @song.beats
+    and (every gossip in heard.teases { not @song.is_waiting(gossip.about) })
+    and (every person in heard.praised { not @song.is_waiting(person) })
+}
+
+// The leader sang this verse, in just these words, and it teases those whom the table heard it
+// tease.
+pub spec fn Session.has_line_at(self, at: Int, line: Str) -> Bool {
+  @song.verses.get(at) is some(verse)
+    and verse.singer == leader
+    and verse.words == line
+    and verse.teases == listen.hear(line).teases
+}
+
 pub fn check_refrain(refrain: Str) {
+  claim succeeds == is_refrain(refrain)
+
   if beats.count(refrain) == 0 { fail Refusal.silent_refrain }
   if listen.named(refrain).first() is some(person) { fail Refusal.named_in_refrain(person) }
 }
 
 pub fn Session.open(village: Village, refrain: Str, line: Str, rng: random.Rng) -> Session {
-  claim if succeeds { result.is_leaders_turn() }
+  claim succeeds == (is_refrain(refrain) and is_opening(line))
+  claim if succeeds {
+    result.is_leaders_turn()
+      and result.has_line_at(0, line)
+      and result.song.refrain == refrain
+      and result.song.village == village
+  }
 
   check_refrain(refrain)
   if not beats.is_countable(line) { fail Refusal.uncountable }
@@ -110,7 +143,9 @@ pub fn Session.lead(edit self, line: Str) {
       + (old @song).waiting.size
       + 4
 
-  // A line that's refused costs nothing.
+  // A line that keeps the rules is sung, and any other costs nothing.
+  claim succeeds == (old self).accepts(line)
+  claim if succeeds { @has_line_at((old @song).verses.size, line) }
   claim if fails { identical(self, old self) }
 
   if not beats.is_countable(line) { fail Refusal.uncountable }
@@ -182,6 +217,7 @@ fn Session.follow(edit self, heard: Heard) {
 
   for at, person in heard.praised {
     invariant @longest() == (old self).longest() + at
+    invariant @song.continues(old @song)
     invariant every other in heard.praised { not @song.is_waiting(other) }
 
     feeling = @moods[seat(person)].take_praise(@round)
@@ -200,6 +236,7 @@ fn Session.hear_answers(edit self) {
   while @song.due() is some(tease) {
     decreases @verses_ahead()
     invariant @longest() == (old self).longest()
+    invariant @song.continues(old @song)
 
     if tease.gossip.about == leader { return }
     @answer(tease)

@@ -177,12 +177,18 @@ fn teases_in(verse: Verse) -> List<Tease> {
   verse.teases.map(gossip => Tease { by: verse.singer, gossip, manner: verse.manner })
 }
 
-// The song has gained this one verse. Its singer waits no longer, and those whom it teases do.
-pub spec fn Song.follows_from(self, before: Song, verse: Verse) -> Bool {
-  @verses == before.verses + [verse]
+// It's the same song in the same village, and no verse has been changed or taken back.
+pub spec fn Song.continues(self, before: Song) -> Bool {
+  before.verses.is_prefix_of(@verses)
     and @village == before.village
     and @refrain == before.refrain
     and @beats == before.beats
+}
+
+// The song has gained this one verse. Its singer waits no longer, and those whom it teases do.
+pub spec fn Song.follows_from(self, before: Song, verse: Verse) -> Bool {
+  @verses == before.verses + [verse]
+    and @continues(before)
     and @waiting.size
       == before.waiting.size
         + verse.teases.size
