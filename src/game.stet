@@ -15,6 +15,12 @@ pub type Game { village: Village, rng: random.Rng, stage: Stage = :wants_refrain
   claim if @stage is :singing(waulking) { waulking.is_leaders_turn() }
   // A refrain that was accepted can't later be held against the opening line.
   claim if @stage is :wants_opening(refrain) { session.is_refrain(refrain) }
+  // A song that has begun is never swapped for another.
+  claim every method {
+    if old @stage is :singing(before) {
+      @stage is :over or (@stage is :singing(waulking) and waulking.song.continues(before.song))
+    }
+  }
 
 pub fn Game.new(seed: u64) -> Game {
   var rng = random.new(seed)
@@ -76,6 +82,13 @@ pub fn Game.respond(edit self, typed: [u8]) -> List<Text> {
 }
 
 fn Game.obey(edit self, command: Command) -> List<Text> {
+  // Asking for help costs nothing, and nor does a pass that's refused.
+  claim if command is :help | :who | :hint { identical(@stage, old @stage) }
+  claim if command is :pass
+      and not (old @stage is :singing(waulking) and waulking.song.waiting.is_empty()) {
+    identical(self, old self)
+  }
+
   match command {
     :help => [screen.help]
     :who => {
@@ -126,6 +139,12 @@ fn Game.take_line(edit self, line: Str) {
 
 // Tells what has been sung since the last line, and ends the game if the song is over.
 fn Game.tell(edit self) -> List<Text> {
+  claim if old @stage is :singing(waulking) {
+    (@stage is :over) == (waulking.outcome() is not none)
+  } else {
+    identical(self, old self)
+  }
+
   :singing(waulking) = edit @stage else return []
   var lines: List<Text> = [""]
   for event in waulking.take_events() { lines.push(screen.event(event, waulking.song)) }

@@ -54,6 +54,8 @@ pub type Session {
   rng: random.Rng,
 }
   claim 0 <= @diversions <= max_diversions
+  // Each of the five neighbors has a mood, so none can be overlooked when the song is judged.
+  claim @moods.size == 5 and every at, mood in @moods { mood.person == neighbors[at] }
   claim every method { @song.continues(old @song) }
 
 // The verses that are sure to come, and the two that each further diversion or challenge would add.
@@ -366,6 +368,14 @@ pub fn Session.outcome(self) -> Outcome? {
     == (@song.waiting.is_empty()
       and @song.verses.size + @laughs >= cloth_work
       and every mood in @moods { mood.will > 0 })
+
+  // It's lost just when the answers have been sung and someone has had enough, and she's the one
+  // who leaves.
+  claim (result is some(:walked_out(_)))
+    == (@song.waiting.is_empty() and any mood in @moods { mood.will == 0 })
+  claim if result is some(:walked_out(person)) {
+    any mood in @moods { mood.person == person and mood.will == 0 }
+  }
 
   if not @song.waiting.is_empty() { return none }
   if @moods.first_where(mood => not mood.is_willing()) is some(mood) {
