@@ -23,6 +23,7 @@
   the spaces around it.
 - A verse can't have digits or letters from another alphabet. No line can have control characters.
   A line that begins with "/" is a command, and a blank one is ignored.
+- A name is heard in any case and with any accents, but not if a hyphen splits it.
 - Those who are teased answer in the order that they were named. Until then, the leader can't name
   them even in praise. Praise isn't a tease, and is acknowledged at once.
 - A diversion is two verses: a brush-off, and then a tease of someone else. A witness may challenge

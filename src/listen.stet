@@ -2,7 +2,7 @@
 import ./beats
 import ./deeds { Deed }
 import ./song { Gossip, teases_each_once }
-import ./village { Person, leader, neighbors }
+import ./village { Person, leader }
 import ./vocabulary
 
 pub data Heard { teases: List<Gossip> = [], praised: List<Person> = [], is_cruel: Bool = false }
@@ -63,12 +63,16 @@ pub fn plea(line: Str) -> Plea? {
 // Returns the neighbors whom a line names, in order.
 pub fn named(line: Str) -> List<Person> { clauses(beats.words(line)).map(((about, _)) => about) }
 
+fn person_called(word: Str) -> Person? {
+  (name, _) = word.cut('\'')
+  Person.from_name(beats.without_accents(name).lower_ascii())
+}
+
 fn neighbor_called(word: Str) -> Person? {
   claim result != leader
 
-  (name, _) = word.cut('\'')
-  plain = beats.without_accents(name)
-  neighbors.first_where(neighbor => neighbor.name == plain)
+  person = try person_called(word)
+  if person == leader { none } else { person }
 }
 
 spec fn names_each_once(parts: [(Person, List<Text>)]) -> Bool {
@@ -163,5 +167,5 @@ fn last_cues(words: [Text]) -> Map<Deed, Text> {
 }
 
 fn last_big_word(words: [Text]) -> Text? {
-  words.last_where(word => not vocabulary.is_small(word) and neighbor_called(word) is none)
+  words.last_where(word => not vocabulary.is_small(word) and person_called(word) is none)
 }

@@ -1,5 +1,6 @@
 import random
 import ./compose
+import ./village { neighbors }
 
 fn tease(about: Person, deed: Deed?, word: Text?) -> Heard {
   Heard { teases: [Gossip { about, deed, word }] }
@@ -15,6 +16,7 @@ expect hear("Kirsty is not so fair") == tease(:kirsty, none, "fair")
 expect hear("Morag caught a fat salmon") == tease(:morag, :salmon, "salmon")
 expect hear("Morag hated porridge") == tease(:morag, none, "porridge")
 expect hear("Morag envies Mairi") == tease(:morag, none, "envies")
+expect hear("Morag envies Màiri") == tease(:morag, none, "envies")
 expect hear("Kirsty is no fool") == tease(:kirsty, none, "fool")
 expect hear("Ishbel is an ugly darling") == Heard { ..tease(:ishbel, none, "ugly"), is_cruel: true }
 
@@ -23,6 +25,7 @@ expect hear("Una bakes the finest bread") == Heard { praised: [:una] }
 expect hear("We all love our Una") == Heard { praised: [:una] }
 
 expect named("Mairi is unable, and lunar") == []
+expect named("Ishbèl, Effié and Ùna") == [:ishbel, :effie, :una]
 expect named("Una, Effie and Una again") == [:una, :effie]
 
 expect plea("Aye, and I'm not sorry") == :confession

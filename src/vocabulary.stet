@@ -61,7 +61,7 @@ const small_words = """
   them their our has had have was were are been does did will would can could should that this
   these those there here then than when where what who why how all any some too very just only now
   out off down again ever always yet got goes went say says said tell told know knows saw seen
-  about like one mairi not never nay aye yes well
+  about like one not never nay aye yes well
   """
 
 pub fn is_small(word: Str) -> Bool {
