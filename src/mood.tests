@@ -22,6 +22,17 @@ test "Effie wants two rounds to herself, and Morag none" {
   expect [1, 2].map(round => morag.feeling_about(:banter, round)) == [:crowded, :amused]
 }
 
+test "Ishbel and Una want one round to themselves" {
+  var mood = Mood(each(Person.ishbel, :una))
+  _ = mood.take_tease(:banter, 1)
+  expect [2, 3].map(round => mood.feeling_about(:banter, round)) == [:crowded, :amused]
+}
+
+test "a tale that she has already answered puts her off" {
+  var mood = Mood(:una)
+  expect mood.take_tease(:old_news, 1) == :weary and mood.will == 5
+}
+
 test "praise wears thin" {
   var mood = Mood(:kirsty)
   expect mood.take_praise(1) == :warmed

@@ -139,3 +139,102 @@ test "the leader can't pass when she owes an answer" {
   var session = leader_teased()
   expect session.pass() fails Refusal.must_answer
 }
+
+test "a pass costs everyone two rounds after the last, and nothing after three" {
+  rounds_later = each(2, 3)
+  var session = opened("Thump the cloth along")
+  session.pass()
+  for _ in 1..rounds_later { session.lead("Pass it to the left") }
+  session.pass()
+  expect session.take_events().has(:leaderless) == (rounds_later == 2)
+}
+
+test "the cloth is done at sixty units of work, and nobody grows restless after that" {
+  var session = opened("Thump the cloth along")
+  session.laughs = 57
+  session.lead("Pass it to the left")
+  expect session.work_done() == 59 and session.outcome() is none
+
+  session.moods[0].shift(1 - session.wills()[0])
+  session.lead("Wet and heavy wool")
+  expect session.wills()[0] == 1 and session.outcome() == :done
+}
+
+fn Session.neighbors_teases(self) -> Int {
+  @song.verses.count(verse => verse.singer != leader and not verse.teases.is_empty())
+}
+
+// Whether Kirsty, who has a tale of Effie's, ever turns the song on her.
+fn ever_diverts(prepare: fn(edit Session)) -> Bool {
+  village = Village {
+    tales: [Tale { about: :effie, deed: :goat, is_sore: false, witnesses: [:kirsty] }],
+  }
+
+  for seed in 0..20 {
+    var session = Session.open(village, "Hi ro", "Thump the cloth along", random.new(seed))
+    prepare(edit session)
+    session.lead("Kirsty, herring, O")
+    if session.neighbors_teases() > 0 { return true }
+  }
+
+  false
+}
+
+test "the neighbors spare a woman who is flagging or wants a rest" {
+  expect ever_diverts((edit session) => session.moods[seat(:effie)].shift(-2))
+  expect not ever_diverts((edit session) => session.moods[seat(:effie)].shift(-3))
+  expect not ever_diverts((edit session) => {
+    _ = session.moods[seat(:effie)].take_tease(:banter, 1)
+  })
+}
+
+test "nobody draws the song out once the cloth is done or someone is leaving" {
+  expect not ever_diverts((edit session) => { session.laughs = cloth_work })
+  expect not ever_diverts((edit session) => session.moods[seat(:morag)].shift(-6))
+}
+
+test "each round has up to two diversions and challenges of its own" {
+  var counts = Set<(Int, Int)>()
+  for seed in 0..40 {
+    var rng = random.new(seed)
+    var session = Session.open(Village.invent(edit rng), "Hi ro", "Kirsty, Una, well?", rng)
+    first = session.neighbors_teases()
+    session.lead("Morag, Kirsty, now?")
+    counts.add((first, session.neighbors_teases() - first))
+  }
+
+  expect counts.has((2, 2)) and counts.all(((first, second)) => first <= 2 and second <= 2)
+}
+
+test "the leader is left two rounds after her answer" {
+  var session = leader_teased()
+  for line in ["Never in my life", "Pass it to the left", "Wet and heavy wool"] {
+    session.lead(line)
+    expect session.fair_game().has(leader) == (session.round == 6)
+  }
+
+  expect session.round == 6
+}
+
+test "the leader's confession gets a laugh only while the tale is fresh" {
+  var session = leader_teased()
+  work = session.work_done()
+  session.lead("Aye, I smoked a pipe")
+  expect session.take_events().has(:owned_up) and session.work_done() == work + 2
+
+  session.sing(:una, :repeat(song.gossip_of(leader, :pipe)))
+  session.lead("Yes, I smoked a pipe")
+  expect not session.take_events().has(:owned_up) and session.work_done() == work + 4
+}
+
+test "praise is thanked once, and then doubted" {
+  var session = opened("Effie is so kind")
+  session.lead("Effie is a dear")
+  expect session.song.verses.filter_map(verse => verse.meaning) == [:thank, :doubt_flattery]
+}
+
+test "a cruel word for one woman doesn't insult another who is told an ordinary tale" {
+  var session = opened("Una, hag! Morag, goat!")
+  events = session.take_events()
+  expect events.has(:felt(:una, :insulted)) and events.has(:felt(:morag, :tickled))
+}

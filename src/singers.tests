@@ -72,3 +72,23 @@ test "someone who saw nothing can only repeat what she heard, and only once" (se
   sing(edit song, :morag, :wave_away(herring), edit rng)
   expect tease(song, :ishbel, Person.all, true, edit rng) is none
 }
+
+test "a cruel word never comes round as hearsay" (seed: u32) {
+  opening = Verse {
+    singer: leader,
+    words: "La la la la la la la",
+    teases: [herring],
+    manner: :cruel,
+  }
+
+  var song = Song.open(Village { tales: [] }, "Hi ro", opening), rng = random.new(seed)
+  sing(edit song, :morag, :protest(herring), edit rng)
+  expect tease(song, :una, Person.all, true, edit rng) is none
+}
+
+test "a witness doesn't tell a tale afresh once it has been answered" (seed: u32) {
+  gossip = gossip_of(:morag, :goat)
+  var song = opened_with(gossip), rng = random.new(seed)
+  sing(edit song, :morag, :confess(:goat), edit rng)
+  expect tease(song, :una, [:morag], false, edit rng) == :repeat(gossip)
+}
