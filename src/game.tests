@@ -187,8 +187,18 @@ fn Play.expect_rules(self) {
 
   @expect_offers_judged(verses, verses.size, owed)
   expect owed.is_empty() or owed[0].to == leader
+  if owed.first() is some(debt) {
+    expect (@game.prompt() else "").starts_with("{debt.tease.singer.called} means you!")
+  }
+
   if @is_over() {
     expect owed.is_empty()
+    for line in @printed {
+      if line.cut_text(" lets go of the cloth") is (name, some(_)) {
+        expect @printed.any(status => status.contains("{name} leaving"))
+      }
+    }
+
     expect @is_won() == not @printed.any(line => line.contains(" leaving"))
     if @is_won() {
       expect @printed.any(line => line.starts_with("Cloth [{"#".repeat(30)}]"))
@@ -257,6 +267,38 @@ test "a refused line or a hint changes nothing that follows" (seed: u32) {
   }
 
   expect fumbling.verses() == plain.verses()
+}
+
+test "a refrain loses the spaces around it, and nothing else" {
+  edge = each("", ".", "...", "!", "?", ",", "-", "'", "\"", "7", "Ò", "o\u{300}", "ля", "🎵")
+  given = "{edge}Hi  RI\t{edge} o{edge}"
+  var game = Game(1)
+  _ = game.respond(" \t{given}  ")
+  expect game.respond("Thump the cloth along")
+    .has("  Mairi   Thump the cloth along\n  All         {given}")
+}
+
+test "a refused refrain or opening line changes nothing that follows" (seed: u32) {
+  var fumbling = Play { game: Game(seed), length: 7 }, plain = Play(seed, 7)
+  for line in ["...", "Hi ro, Una", "/hint", refrain, "Too short", "7 sheep on the hill", "/pass"] {
+    fumbling.enter(line)
+  }
+
+  expect fumbling.verses() == []
+  fumbling.sing("Thump it")
+  for person in [Person.kirsty, :una] {
+    fumbling.make(:banter(person))
+    plain.make(:banter(person))
+  }
+
+  expect fumbling.verses() == plain.verses()
+}
+
+test "/who marks a tale once it has been sung" {
+  var play = Play(1, 7)
+  expect not play.game.respond("/who")[0].contains("(sung)")
+  play.make(:take_hint)
+  expect play.game.respond("/who")[0].contains("(sung)")
 }
 
 test "any line at all is either sung or refused" (lines: List<Text>, bytes: List<u8>) {
