@@ -243,6 +243,7 @@ test "a leader who pounces on a woman before her answer is refused" {
     var play = Play(u32(seed), 7 + seed % 6)
     for person in [Person.morag, :effie] { play.make(:praise(person)) }
     play.make(:tell_two(:kirsty, :una, :goat))
+    play.expect_rules()
     for person in play.verses().last_items(1).flat_map(teased_in) {
       play.make(if seed % 2 == 0 { :banter(person) } else { :praise(person) })
     }
