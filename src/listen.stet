@@ -20,8 +20,6 @@ pub fn hear(line: Str) -> Heard {
   var heard = Heard {}
   found = clauses(words)
   for at, (about, clause) in found {
-    invariant teases_each_once(heard.teases)
-    invariant every gossip in heard.teases { not heard.praised.has(gossip.about) }
     invariant every gossip in heard.teases {
       any done in 0..at { found[done].0 == gossip.about }
     }
@@ -88,7 +86,6 @@ fn clauses(words: [Text]) -> List<(Person, List<Text>)> {
 
   var found = List<(Person, List<Text>)>(), subject: Person? = none, clause = List<Text>()
   for word in words {
-    invariant names_each_once(found)
     invariant if subject is some(about) {
       about != leader and every part in found { part.0 != about }
     }

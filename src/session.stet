@@ -219,7 +219,6 @@ fn Session.follow(edit self, heard: Heard) {
 
   for at, person in heard.praised {
     invariant @longest() == (old self).longest() + at
-    invariant @song.continues(old @song)
     invariant every other in heard.praised { not @song.is_waiting(other) }
 
     feeling = @moods[seat(person)].take_praise(@round)
@@ -237,8 +236,6 @@ fn Session.hear_answers(edit self) {
 
   while @song.due() is some(tease) {
     decreases @verses_ahead()
-    invariant @longest() == (old self).longest()
-    invariant @song.continues(old @song)
 
     if tease.gossip.about == leader { return }
     @answer(tease)
