@@ -26,6 +26,8 @@
 - A name is heard in any case and with any accents, but not if a hyphen splits it.
 - Those who are teased answer in the order that they were named. Until then, the leader can't name
   them even in praise. Praise isn't a tease, and is acknowledged at once.
+- A neighbor may answer banter by owning up to a harmless tale of her own. One who is weary of a
+  tale, or hasn't had her rest, waves it away and teases nobody.
 - A diversion is two verses: a brush-off, and then a tease of someone else. A witness may challenge
   the denial of a harmless true tale. A round has at most two diversions and challenges.
 - Neighbors never make things up. They repeat hearsay by throwing back one word of it, only once,
