@@ -81,12 +81,13 @@ fn by_beats(rows: [Str]) -> Map<Text, Int> {
 }
 
 // Words whose "e" stays silent at the front of a longer word, as in "homeward".
-const silent_fronts = """
+const silent_fronts: List<Str> = """
   bake bare base bride cake care cheese else eye face fire fore game gate goose grape grave hedge
   home horse house ice lace lake life like lone love luke mouse name nine note pine pipe police rose
   safe sales shore side smoke some space stone there tide time trades whale where white whole wide
   wine wise
-  """
+  """.words()
+  .list()
 
 fn in_letters(word: Str) -> Int {
   if not irregular.has(word) and split_compound(word) is some((front, back)) {
@@ -98,7 +99,7 @@ fn in_letters(word: Str) -> Int {
 
 // Splits a word after a silent "e" in its middle.
 fn split_compound(word: Str) -> (Str, Str)? {
-  for front in silent_fronts.words() {
+  for front in silent_fronts {
     if word.strip_prefix(front) is some(back)
         and back.size >= 3
         and not is_vowel(back, 0)
