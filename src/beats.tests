@@ -62,6 +62,7 @@ test "a singer can split a beat or drop one" {
 expect count("Speed, bonnie boat, like a bird on the wing") == 10
 expect count("Oh, the summer time is coming") == 8
 expect count(" ... !? '' ") == 0
+expect count("J\u{30c}oke? Never you mind me") == 6
 expect breakdown("Over the sea!") == "over(2) the(1) sea(1)"
 
 expect is_countable("Hì rì, it's a café!")

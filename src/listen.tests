@@ -26,6 +26,7 @@ expect hear("We all love our Una") == Heard { praised: [:una] }
 
 expect named("Mairi is unable, and lunar") == []
 expect named("Ishbèl, Effié and Ùna") == [:ishbel, :effie, :una]
+expect named("İshbel, Mo\u{331}rag and Kir\u{ad}sty") == [:ishbel, :morag, :kirsty]
 expect named("Una, Effie and Una again") == [:una, :effie]
 
 expect plea("Aye, and I'm not sorry") == :confession
