@@ -74,3 +74,14 @@ test "the beats of two phrases add up" (first: Text, second: Text) {
 }
 
 test "every word takes a beat" (line: Text) { expect count(line) >= words(line).size }
+
+test "no accent or unseen character changes a word's beats, wherever it falls" {
+  mark = Char.of(u32(each(0x300..0x370))) else panic("these are the combining accents")
+  extra = each("{mark}", "\u{ad}", "\u{200b}", "\u{200d}", "\u{2060}", "\u{fe0f}")
+  for at in 0..=5 {
+    word = "{"cloth"[..at]}{extra}{"cloth"[at..]}"
+    expect is_countable(word) and count(word) == 1 and count(unicode.upper(word)) == 1
+  }
+
+  expect count("' {extra} '{extra}'") == 0
+}

@@ -65,3 +65,13 @@ test "everyone who is named is teased or praised, just once" (names: List<Person
     if names.has(neighbor) { expect times == 1 }
   }
 }
+
+test "a name is heard with any accent on any of its letters" {
+  person = each(neighbors)
+  for code in 0x300..0x370 {
+    mark = Char.of(u32(code)) else panic("these are the combining accents")
+    for at in 1..=person.called.size {
+      expect named("{person.called[..at]}{mark}{person.called[at..]}") == [person]
+    }
+  }
+}
