@@ -8,14 +8,19 @@ pub fn count(line: Str) -> Int { words(line).sum(word => in_word(word)) }
 // Shows how a line was counted, as in "over(2) the(1) sea(1)".
 pub fn breakdown(line: Str) -> Text { words(line).map(word => "{word}({in_word(word)})").join(" ") }
 
-// Splits a line into lower-case words, which keep their accents and inner apostrophes.
+// Splits a line into lower-case words, which keep their accents and inner apostrophes. A character
+// that can't be seen, such as a soft hyphen, is dropped.
 pub fn words(line: Str) -> List<Text> {
-  lowered = unicode.lower(unicode.nfc(line)).replace("’", "'")
+  visible = unicode.split_where(line, unicode.is_default_ignorable).join("")
+  lowered = unicode.nfc(unicode.lower(visible)).replace("’", "'")
   unicode
-    .split_where(lowered, c => not (unicode.is_letter(c) or c == '\''))
+    .split_where(lowered, c => not (unicode.is_letter(c) or is_accent(c) or c == '\''))
+    .map(word => unicode.split_prefix_where(word, c => not unicode.is_letter(c)).1)
     .map(word => "{word.trim_chars("'")}")
     .filter(word => not word.is_empty())
 }
+
+fn is_accent(c: Char) -> Bool { unicode.category(c) is :nonspacing_mark }
 
 // Whether a line can be counted, which takes the English alphabet, with or without accents.
 pub fn is_countable(line: Str) -> Bool {
