@@ -68,6 +68,8 @@ expect breakdown("Over the sea!") == "over(2) the(1) sea(1)"
 expect is_countable("Hì rì, it's a café!")
 expect not is_countable("7 sheep")
 expect not is_countable("песня")
+expect not is_countable("Morag & Una")
+expect not is_countable("Morag ate ½ the cake")
 
 test "the beats of two phrases add up" (first: Text, second: Text) {
   expect count("{first} {second}") == count(first) + count(second)
