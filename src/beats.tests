@@ -87,3 +87,19 @@ test "no accent or unseen character changes a word's beats, wherever it falls" {
 
   expect count("' {extra} '{extra}'") == 0
 }
+
+test "of the keyboard's signs, a verse may hold just those that make no sound" {
+  sign = Char(u8(each(32..127)))
+  is_silent = ` !"'()*,-./:;?[\]_{}`.contains("{sign}")
+  expect is_countable("Hi {sign} ro") == (is_silent or sign is 'a'..='z' | 'A'..='Z')
+}
+
+test "no numeral or symbol gets into a verse" {
+  for code in 0..0x20000 {
+    sign = Char.of(u32(code)) else continue
+    kind = unicode.category(sign).label
+    if kind.starts_with("N") or kind.starts_with("S") { expect not is_countable("Hi {sign}") }
+  }
+}
+
+expect is_countable("“Hi\tri” — ‘ho\u{a0}ro’…")
