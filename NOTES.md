@@ -21,8 +21,9 @@
   hold a name and a tale. There's no upper limit: neighbors fill a long line with "hi ro".
 - The refrain needn't match the beat. It needs a syllable, can't name a neighbor, and loses only
   the spaces around it.
-- A verse can't have digits or letters from another alphabet. No line can have control characters.
-  A line that begins with "/" is a command, and a blank one is ignored.
+- A verse can't have numerals, symbols such as "&" or an emoji, or letters from another alphabet.
+  No line can have control characters. A line that begins with "/" is a command, and a blank one is
+  ignored.
 - A name is heard in any case and with any accents, but not if a hyphen splits it.
 - Those who are teased answer in the order that they were named. Until then, the leader can't name
   them even in praise. Praise isn't a tease, and is acknowledged at once.

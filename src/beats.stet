@@ -24,8 +24,17 @@ fn is_accent(c: Char) -> Bool { unicode.category(c) is :nonspacing_mark }
 
 // Whether a line can be counted, which takes the English alphabet, with or without accents.
 pub fn is_countable(line: Str) -> Bool {
-  not line.char_list().any(c => unicode.is_digit(c))
+  line.char_list().all(c => unicode.is_letter(c) or is_silent(c))
     and words(line).all(word => without_accents(word).is_ascii())
+}
+
+// Unicode counts these as punctuation, but each stands for a word.
+const spoken_punctuation = "&%@#§¶‰"
+
+fn is_silent(c: Char) -> Bool {
+  kind = unicode.category(c)
+  if kind.label.starts_with("P") { return not spoken_punctuation.contains(unicode.nfkc("{c}")) }
+  c == '\t' or kind is :space_separator or is_accent(c) or unicode.is_default_ignorable(c)
 }
 
 // An accent on an "e" says that it's sounded, as in "belovèd", so that one becomes an "E".

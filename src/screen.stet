@@ -132,7 +132,7 @@ pub fn status(session: Session) -> Text {
 pub fn refusal(reason: Refusal, line: Str) -> Text {
   counted = "That's {beats.count(line).with_noun("beat", "beats")}"
   match reason {
-    :uncountable => "The song is in English. Use its letters, and spell out any numbers."
+    :uncountable => "The song is in English. Use its letters, and spell out any numbers or signs."
     :too_short => """
       {counted}, and it takes {compose.min_beats} to carry a name and a tale.
         {beats.breakdown(line)}
