@@ -53,6 +53,16 @@ test "contractions" {
   expect miscounted(2, "didn't isn't couldn't it'll could've horse's Morag's Effie’s") == []
 }
 
+test "an apostrophe or a diaeresis loses no beat that's sung" {
+  expect miscounted(2, "haven't cryin' flyin' lyin' hundr'd Zoë Noël") == []
+  expect miscounted(3, "ev'ryone shouldn't've marryin'") == []
+}
+
+test "everyday words that the spelling rules get wrong" {
+  expect miscounted(2, "acne react lion's sacred") == []
+  expect miscounted(3, "whoever museum element elements video hyena") == []
+}
+
 test "a singer can split a beat or drop one" {
   expect count("fi-re") == 2
   expect count("o'er") == 1
