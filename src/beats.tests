@@ -63,6 +63,32 @@ test "everyday words that the spelling rules get wrong" {
   expect miscounted(3, "whoever museum element elements video hyena") == []
 }
 
+test "dropping the g of an -ing never drops a beat" {
+  listed = """
+    be do go see flee agree ski sew row woo say play buy enjoy cry fly ly dy try spy marry carry
+    worry argu rescu echo sing danc thump tumbl someth noth morn even darl
+    """
+  stem = each(listed.words().list())
+  expect count("{stem}in'") == count("{stem}ing")
+}
+
+test "every contraction of not, alone and with 've" {
+  one = "ain't aren't can't daren't don't shan't weren't won't"
+  two = """
+    couldn't didn't doesn't hadn't hasn't haven't isn't mightn't mustn't needn't oughtn't shouldn't
+    wasn't wouldn't
+    """
+  for index, listed in [one, two] {
+    expect miscounted(index + 1, listed) == []
+    expect miscounted(index + 2, listed.replace("n't", "n't've")) == []
+  }
+}
+
+test "ev'ry has the beats of every, in any word" {
+  ending = each("", "one", "one's", "body", "thing", "where", "day")
+  expect count("ev'ry{ending}") == count("every{ending}")
+}
+
 test "a singer can split a beat or drop one" {
   expect count("fi-re") == 2
   expect count("o'er") == 1
