@@ -40,7 +40,7 @@ fn is_silent(c: Char) -> Bool {
 // An accent on an "e" says that it's sounded, as in "belovèd", so that one becomes an "E".
 pub fn without_accents(word: Str) -> Text {
   var plain = ""
-  for c in unicode.nfd(word.replace("è", "E").replace("é", "E")).chars {
+  for c in unicode.nfd(word.replace("è", "E").replace("é", "E").replace("ë", "E")).chars {
     if unicode.is_letter(c) or c == '\'' { plain.push_char(c) }
   }
 
@@ -48,39 +48,48 @@ pub fn without_accents(word: Str) -> Text {
 }
 
 fn in_word(word: Str) -> Int {
-  plain = without_accents(word)
-  (stem, ending) = plain.cut_last('\'')
-  if ending is some(suffix) and in_contraction(stem, suffix) is some(beats) { return beats }
-  in_letters(plain.replace("'", ""))
+  // A diaeresis parts two vowels, as an "h" would.
+  plain = without_accents(word.replace("oë", "ohë"))
+
+  // A word can have several contractions, as "shouldn't've" does.
+  var base = plain[..], added = 0
+  while base.cut_last('\'') is (stem, some(suffix))
+      and in_contraction(stem, suffix) is some(beats) {
+    base = if suffix == "t" { stem.trim_suffix("n") } else { stem }
+    added += beats
+  }
+
+  in_letters(base.replace("'", "")) + added
 }
 
-// Returns none if the apostrophe only marks dropped letters, as in "o'er".
+// Returns the beats that a suffix adds, or none if its apostrophe only marks dropped letters, as in
+// "o'er".
 fn in_contraction(stem: Str, suffix: Str) -> Int? {
   adds_beat = match suffix {
     "s" => ends_with_any(stem, "s x z ch sh se ce ge ze")
-    "t" => ends_with_any(stem, "dn sn tn")
+    "t" => ends_with_any(stem, "dn sn tn ven")
     "ll" | "ve" => ends_with_any(stem, "t d s")
-    "d" => ends_with_any(stem, "t")
+    "d" => ends_with_any(stem, "t cr dr tr")
     "re" | "m" => false
     else => return none
   }
 
-  base = if suffix == "t" { stem.trim_suffix("n") } else { stem }
-  in_letters(base.replace("'", "")) + if adds_beat { 1 } else { 0 }
+  if adds_beat { 1 } else { 0 }
 }
 
 // Words that the spelling rules get wrong, listed by their beats.
 const irregular: Map<Text, Int> = by_beats([
   "aches aisle aisles fierce isle isles pier pierce pierced piers priest priests tier tiers",
   """
-    ancient argue argued argues bein business carriage chaos create crooked cruel doin dryer duel
-    evening evenings every eyeing fluid flyer fuel goin gravestone gruel hedgerow jagged limestone
-    marriage maybe milestone naive naked ninety poem poems poet poets ragged rugged ruin ruined
-    ruins safety science seein soldier soldiers truer wednesday wicked wretched
+    acne ancient argue argued argues bein business carriage chaos create crooked cruel doin dryer
+    duel evenin evening evenings every eyeing fluid flyer fuel goin gravestone gruel hedgerow jagged
+    limestone marriage maybe milestone naive naked ninety poem poems poet poets ragged react rugged
+    ruin ruined ruins safety science soldier soldiers truer wednesday wicked wretched
     """,
   """
-    anyone area beloved created envious everyday everyone everything everywhere forever hebrides
-    hideous idea ideas obvious poetry previous recipe simile theatre wherever
+    anyone area arguin arguing beloved created echoin element elements envious everyday everyone
+    everything everywhere evryone forever hebrides hideous hyena idea ideas museum obvious poetry
+    previous recipe rescuin simile theatre video wherever whoever
     """,
   "everybody",
 ])
@@ -176,7 +185,9 @@ fn split_vowels(word: Str) -> Int {
     } else if starts_with_any(rest, "ier iest ient") {
       not ends_with_any(before, "c at")
     } else {
-      starts_with_any(rest, "ua uo iet") or starts_with_any(rest[1..], "ing")
+      starts_with_any(rest, "ua uo iet")
+        or starts_with_any(rest[1..], "ing")
+        or (rest[1..] == "in" and ends_with_any(word, "yin eein ooin iin"))  // as in "cryin'"
     }
 
     if is_split { pairs += 1 }
