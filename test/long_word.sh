@@ -1,9 +1,9 @@
 #!/bin/sh
-# A word has no upper limit either. Each of these takes under a second, unless the time to count or
+# A word has no upper limit either. Each of these takes a second or two, unless the time to count or
 # hear a word grows with the square of its length, and then it takes minutes.
 set -e
 
-for piece in o; do
+for piece in o ia bia yi "'s" -o ,o; do
   {
     echo 'Hi ro'
     awk -v piece="$piece" 'BEGIN {
