@@ -172,12 +172,12 @@ fn vowel_groups(word: [u8]) -> Int {
 
 // Counts the pairs of vowels that are sung apart, as in "li-on" and "go-ing".
 fn split_vowels(word: Str) -> Int {
-  var pairs = 0
+  var pairs = 0, is_later_vowel = false
   for at in 1..word.size {
+    if is_vowel(word, at - 2) { is_later_vowel = true }
     if not (is_vowel(word, at - 1) and is_vowel(word, at)) { continue }
     before = word.bytes[..at - 1]
     rest = word.bytes[at - 1..]
-    is_later_vowel = vowel_groups(before) > 0
     is_split = if ends_with_any(before, "q g") and rest[0] == 'u' {
       false
     } else if starts_with_any(rest, "ia io iu") {
