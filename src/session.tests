@@ -108,6 +108,15 @@ test "the leader can divert, but not to someone who is owed an answer" {
   expect session.singers().last_items(3) == [leader, :una, :ishbel]
 }
 
+test "a hyphen or an apostrophe in her name doesn't cost a woman her answer" {
+  expect opened("Mo-rag rode a goat").singers() == [leader, :morag]
+  expect opened("Ishb'l rode a goat, O").singers() == [leader, :ishbel]
+
+  var session = leader_teased()
+  session.sing(:morag, :repeat(session.song.verses[4].teases[1]))
+  expect session.lead("U-na, what of you?") fails Refusal.owed_answer(:una)
+}
+
 test "a denial can bring out a witness, and then a confession" {
   village = Village {
     tales: [Tale { about: :effie, deed: :goat, is_sore: false, witnesses: [:ishbel] }],
