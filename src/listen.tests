@@ -75,3 +75,29 @@ test "a name is heard with any accent on any of its letters" {
     }
   }
 }
+
+test "a line is heard the same wherever a hyphen splits a name or a key word" {
+  name = each(neighbors).called
+  word = each("whisky", "sweetheart", "dancing", "ugly", "bonnie", "finest")
+  for in_name in 1..name.size {
+    for in_word in 1..word.size {
+      line = "{name[..in_name]}-{name[in_name..]} {word[..in_word]}-{word[in_word..]}"
+      expect hear(line) == hear("{name} {word}")
+    }
+  }
+}
+
+test "a name is heard wherever an apostrophe falls in it or beside it" {
+  person = each(neighbors)
+  name = person.called
+  var spellings: List<Text> = [name]
+  for at in 1..name.size { spellings.push("{name[..at]}'{name[at..]}") }
+  for at in 1..name.size - 1 { spellings.push("{name[..at]}’{name[at + 1..]}") }
+
+  (front, back) = (each("", "'", "O'", "'Twas'", "O-"), each("", "'", "'s", "'ll", "-O"))
+  for spelling in spellings { expect named("{front}{spelling}{back}") == [person] }
+}
+
+expect named("Morag-Una, Effie'n'Kirsty") == [:morag, :una, :effie, :kirsty]
+expect named("Un-a-ware, u-na-ble, tu-na, u na, u - na") == []
+expect hear("Una is a goat-rider") == tease(:una, :goat, "goat")
