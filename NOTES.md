@@ -24,7 +24,8 @@
 - A verse can't have numerals, symbols such as "&" or an emoji, or letters from another alphabet.
   No line can have control characters. A line that begins with "/" is a command, and a blank one is
   ignored.
-- A name is heard in any case and with any accents, but not if a hyphen splits it.
+- A name is heard in any case and with any accents, split by hyphens ("Mo-rag"), or with an
+  apostrophe for one inner letter ("Ishb'l"). The pieces of a longer word ("un-a-ware") aren't one.
 - Those who are teased answer in the order that they were named. Until then, the leader can't name
   them even in praise. Praise isn't a tease, and is acknowledged at once.
 - A neighbor may answer banter by owning up to a harmless tale of her own. One who is weary of a

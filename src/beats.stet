@@ -14,10 +14,14 @@ pub fn words(line: Str) -> List<Text> {
   visible = unicode.split_where(line, unicode.is_default_ignorable).join("")
   lowered = unicode.nfc(unicode.lower(visible)).replace("’", "'")
   unicode
-    .split_where(lowered, c => not (unicode.is_letter(c) or is_accent(c) or c == '\''))
+    .split_where(lowered, c => not is_in_word(c))
     .map(word => unicode.split_prefix_where(word, c => not unicode.is_letter(c)).1)
     .map(word => "{word.trim_chars("'")}")
     .filter(word => not word.is_empty())
+}
+
+pub fn is_in_word(c: Char) -> Bool {
+  unicode.is_letter(c) or c is '\'' | '’' or is_accent(c) or unicode.is_default_ignorable(c)
 }
 
 fn is_accent(c: Char) -> Bool { unicode.category(c) is :nonspacing_mark }

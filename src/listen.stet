@@ -1,9 +1,9 @@
 // Works out what the table makes of a line in the player's own words.
-import ./beats
 import ./deeds { Deed }
 import ./song { Gossip, teases_each_once }
 import ./village { Person, leader }
 import ./vocabulary
+import ./wording
 
 pub data Heard { teases: List<Gossip> = [], praised: List<Person> = [], is_cruel: Bool = false }
 
@@ -16,7 +16,7 @@ pub fn hear(line: Str) -> Heard {
     gossip.about != leader and not result.praised.has(gossip.about)
   }
 
-  words = beats.words(line)
+  words = wording.words(line)
   var heard = Heard {}
   found = clauses(words)
   for at, (about, clause) in found {
@@ -47,7 +47,7 @@ pub type Plea = confession | denial
 
 // Hears a line as the answer to a tease. Returns none if it says neither yes nor no.
 pub fn plea(line: Str) -> Plea? {
-  words = beats.words(line)
+  words = wording.words(line)
   first = try words.find_where(word => vocabulary.is_yes(word) or vocabulary.is_no(word))
   is_no = vocabulary.is_no(words[first])
   noes = words[first..].first_items(3).count(word => vocabulary.is_no(word))
@@ -59,17 +59,12 @@ pub fn plea(line: Str) -> Plea? {
 }
 
 // Returns the neighbors whom a line names, in order.
-pub fn named(line: Str) -> List<Person> { clauses(beats.words(line)).map(((about, _)) => about) }
-
-fn person_called(word: Str) -> Person? {
-  (name, _) = word.cut('\'')
-  Person.from_name(beats.without_accents(name).lower_ascii())
-}
+pub fn named(line: Str) -> List<Person> { clauses(wording.words(line)).map(((about, _)) => about) }
 
 fn neighbor_called(word: Str) -> Person? {
   claim result != leader
 
-  person = try person_called(word)
+  person = try Person.from_name(word)
   if person == leader { none } else { person }
 }
 
@@ -164,5 +159,5 @@ fn last_cues(words: [Text]) -> Map<Deed, Text> {
 }
 
 fn last_big_word(words: [Text]) -> Text? {
-  words.last_where(word => not vocabulary.is_small(word) and person_called(word) is none)
+  words.last_where(word => not vocabulary.is_small(word) and Person.from_name(word) is none)
 }

@@ -99,5 +99,6 @@ test "a name is heard wherever an apostrophe falls in it or beside it" {
 }
 
 expect named("Morag-Una, Effie'n'Kirsty") == [:morag, :una, :effie, :kirsty]
+expect named("Una-can't-sing, Morag-won't") == [:una, :morag]
 expect named("Un-a-ware, u-na-ble, tu-na, u na, u - na") == []
 expect hear("Una is a goat-rider") == tease(:una, :goat, "goat")

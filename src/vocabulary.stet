@@ -55,6 +55,16 @@ pub fn is_no(word: Str) -> Bool {
   has_word("no not never nay lie lies false deny", word) or word.ends_with("n't")
 }
 
+// Whether a word changes what the table makes of a line.
+pub fn is_key_word(word: Str) -> Bool {
+  is_cruel(word)
+    or is_high_praise(word)
+    or is_kind(word)
+    or is_yes(word)
+    or is_no(word)
+    or Deed.all.any(deed => is_cue(word, deed))
+}
+
 // Words that would be no use to throw back as a question.
 const small_words = """
   the and but for with from into onto over under she her hers herself his him you your yours they

@@ -1,0 +1,49 @@
+// Finds the words that the table hears in a line, however the player has spelled them to fit the
+// beat.
+import unicode
+import ./beats
+import ./village { Person }
+import ./vocabulary
+
+// Returns lower-case words, with each name in its plain spelling.
+pub fn words(line: Str) -> List<Text> {
+  unicode.split_where(line, c => not (beats.is_in_word(c) or is_hyphen(c))).flat_map(unhyphenated)
+}
+
+fn is_hyphen(c: Char) -> Bool { c is '-' | '\u{2010}' | '\u{2011}' }
+
+// "Mo-rag" and "whis-ky" are words that the table knows, but "goat-rider" is heard as two.
+fn unhyphenated(word: Str) -> List<Text> {
+  pieces = beats.words(word)
+  whole = pieces.join("")
+  names = pieces.flat_map(names_in)
+  is_one_word = pieces.size > 1
+    and (names_in(whole).size > names.size or (names.is_empty() and vocabulary.is_key_word(whole)))
+  if is_one_word { with_plain_names(whole) } else { pieces.flat_map(with_plain_names) }
+}
+
+fn with_plain_names(word: Text) -> List<Text> {
+  names = names_in(word)
+  if names.is_empty() { [word] } else { names }
+}
+
+// An apostrophe may join a name to another word, as in "O'Morag's", or shorten it, as in "Ishb'l".
+fn names_in(word: Text) -> List<Text> {
+  plain = beats.without_accents(word).lower_ascii()
+  pieces = plain.split('\'').list()
+  var names = List<Text>()
+  for at, piece in pieces {
+    for person in Person.all {
+      if piece == person.name or (at > 0 and is_shortened(person.name, pieces[at - 1], piece)) {
+        names.push_unique(person.name)
+      }
+    }
+  }
+
+  names
+}
+
+// Whether `front` and `back` spell the name, with at most one letter left out between them.
+fn is_shortened(name: Str, front: Str, back: Str) -> Bool {
+  name.strip_prefix(front) is some(rest) and rest.strip_suffix(back) is some(gap) and gap.size <= 1
+}
