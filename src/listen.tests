@@ -18,6 +18,10 @@ expect hear("Morag hated porridge") == tease(:morag, none, "porridge")
 expect hear("Morag envies Mairi") == tease(:morag, none, "envies")
 expect hear("Morag envies Màiri") == tease(:morag, none, "envies")
 expect hear("Kirsty is no fool") == tease(:kirsty, none, "fool")
+expect hear("Una is never a fool") == tease(:una, none, "fool")
+expect hear("Una is never kind") == tease(:una, none, "kind")
+expect hear("I don't love Una").praised == []
+expect hear("No, bonnie Una") == Heard { praised: [:una] }
 expect hear("Ishbel is an ugly darling") == Heard { ..tease(:ishbel, none, "ugly"), is_cruel: true }
 
 expect hear("Bonnie Effie, heart of gold") == Heard { praised: [:effie] }
