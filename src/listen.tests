@@ -106,3 +106,13 @@ expect named("Morag-Una, Effie'n'Kirsty") == [:morag, :una, :effie, :kirsty]
 expect named("Una-can't-sing, Morag-won't") == [:una, :morag]
 expect named("Un-a-ware, u-na-ble, tu-na, u na, u - na") == []
 expect hear("Una is a goat-rider") == tease(:una, :goat, "goat")
+
+test "every way of saying not undoes a kind or cruel word, and none reaches past a pause" {
+  denial = each("no", "not", "never", "ne'er", "isn't", "don't")
+  word = each("kind", "finest", "ugly", "fool")
+  expect hear("Una {denial} {word}") == tease(:una, none, word)
+  expect hear("We {denial} love Una").praised == []
+  for pause in [",", ".", "!", "?", ";", ":", " -", "--", "—", "…"] {
+    expect hear("{denial}{pause} {word} Una") == hear("{word} Una")
+  }
+}
