@@ -3,7 +3,7 @@ import ./deeds { Deed }
 import ./song { Gossip, teases_each_once }
 import ./village { Person, leader }
 import ./vocabulary
-import ./wording
+import ./wording { Phrase }
 
 pub data Heard { teases: List<Gossip> = [], praised: List<Person> = [], is_cruel: Bool = false }
 
@@ -16,9 +16,9 @@ pub fn hear(line: Str) -> Heard {
     gossip.about != leader and not result.praised.has(gossip.about)
   }
 
-  words = wording.words(line)
+  phrases = wording.phrases(line)
   var heard = Heard {}
-  found = clauses(words)
+  found = clauses(phrases)
   for at, (about, clause) in found {
     invariant every gossip in heard.teases {
       any done in 0..at { found[done].0 == gossip.about }
@@ -29,14 +29,14 @@ pub fn hear(line: Str) -> Heard {
     }
 
     // In "Morag and Una rode the goat", Morag's part says nothing, so the whole line counts.
-    match tone(clause) else tone(words) {
+    match tone(clause) else tone(phrases) {
       some(:kind) => heard.praised.push(about)
       some(:tale(deed, word)) => heard.teases.push(Gossip { about, deed, word })
       some(:cruel(word)) => {
         heard.teases.push(Gossip { about, deed: none, word })
         heard.is_cruel = true
       }
-      none => heard.teases.push(Gossip { about, deed: none, word: last_big_word(words) })
+      none => heard.teases.push(Gossip { about, deed: none, word: last_big_word(phrases.join([])) })
     }
   }
 
@@ -59,7 +59,9 @@ pub fn plea(line: Str) -> Plea? {
 }
 
 // Returns the neighbors whom a line names, in order.
-pub fn named(line: Str) -> List<Person> { clauses(wording.words(line)).map(((about, _)) => about) }
+pub fn named(line: Str) -> List<Person> {
+  clauses(wording.phrases(line)).map(((about, _)) => about)
+}
 
 fn neighbor_called(word: Str) -> Person? {
   claim result != leader
@@ -68,7 +70,7 @@ fn neighbor_called(word: Str) -> Person? {
   if person == leader { none } else { person }
 }
 
-spec fn names_each_once(parts: [(Person, List<Text>)]) -> Bool {
+spec fn names_each_once(parts: [(Person, List<Phrase>)]) -> Bool {
   every later in 0..parts.size {
     parts[later].0 != leader and every earlier in 0..later { parts[earlier].0 != parts[later].0 }
   }
@@ -76,55 +78,67 @@ spec fn names_each_once(parts: [(Person, List<Text>)]) -> Bool {
 
 // Gives each neighbor the words from her name to the next new name. The first also gets those that
 // come before hers.
-fn clauses(words: [Text]) -> List<(Person, List<Text>)> {
+fn clauses(phrases: [Phrase]) -> List<(Person, List<Phrase>)> {
   claim names_each_once(result)
 
-  var found = List<(Person, List<Text>)>(), subject: Person? = none, clause = List<Text>()
-  for word in words {
+  var found = List<(Person, List<Phrase>)>(), subject: Person? = none, clause = List<Phrase>()
+  for phrase in phrases {
     invariant if subject is some(about) {
       about != leader and every part in found { part.0 != about }
     }
 
-    if neighbor_called(word) is some(next)
-        and next != subject
-        and not found.any(((about, _)) => about == next) {
-      if subject is some(about) { found.push((about, replace(edit clause, []))) }
-      subject = next
-    }
+    clause.push([])
+    for word in phrase {
+      invariant if subject is some(about) {
+        about != leader and every part in found { part.0 != about }
+      }
 
-    clause.push(word)
+      if neighbor_called(word) is some(next)
+          and next != subject
+          and not found.any(((about, _)) => about == next) {
+        if subject is some(about) { found.push((about, replace(edit clause, [[]]))) }
+        subject = next
+      }
+
+      clause[clause.size - 1].push(word)
+    }
   }
 
   if subject is some(about) { found.push((about, clause)) }
   found
 }
 
-fn tone(words: [Text]) -> Tone? {
-  meant = without_negated(words)
+fn tone(phrases: [Phrase]) -> Tone? {
+  meant = phrases.flat_map(without_negated)
   if meant.first_where(word => vocabulary.is_cruel(word)) is some(word) { return :cruel(word) }
-  if meant.any(word => vocabulary.is_high_praise(word)) or declares_love(words) { return :kind }
-  if likeliest_deed(words) is some((deed, word)) { return :tale(deed, word) }
+  if meant.any(word => vocabulary.is_high_praise(word)) or phrases.any(declares_love) {
+    return :kind
+  }
+
+  if likeliest_deed(phrases.join([])) is some((deed, word)) { return :tale(deed, word) }
   if meant.any(word => vocabulary.is_kind(word)) { return :kind }
   none
 }
 
-// Drops the two words after a "no" or a "not", so that "no fool" isn't cruel, nor "not so fair"
-// kind.
-fn without_negated(words: [Text]) -> List<Text> {
+// A "not" undoes the two words after it, so that "no fool" isn't cruel, nor "not so fair" kind.
+fn is_negated(phrase: Phrase, at: Int) -> Bool {
+  phrase[..at].last_items(2).any(word => vocabulary.is_not(word))
+}
+
+fn without_negated(phrase: Phrase) -> List<Text> {
   var meant = List<Text>()
-  for at, word in words {
-    before = words[..at].last_items(2)
-    if not before.any(other => other == "no" or other == "not" or other.ends_with("n't")) {
-      meant.push(word)
-    }
+  for at, word in phrase {
+    if not is_negated(phrase, at) { meant.push(word) }
   }
 
   meant
 }
 
-fn declares_love(words: [Text]) -> Bool {
-  for at, word in words {
-    if word == "love" and words[..at].last_items(2).any(other => other == "i" or other == "we") {
+fn declares_love(phrase: Phrase) -> Bool {
+  for at, word in phrase {
+    if word == "love"
+        and phrase[..at].last_items(2).any(other => other == "i" or other == "we")
+        and not is_negated(phrase, at) {
       return true
     }
   }

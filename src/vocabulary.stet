@@ -51,8 +51,10 @@ pub fn is_kind(word: Str) -> Bool { has_word(kind_words, word) }
 
 pub fn is_yes(word: Str) -> Bool { has_word("aye ay yes true did confess admit guilty", word) }
 
-pub fn is_no(word: Str) -> Bool {
-  has_word("no not never nay lie lies false deny", word) or word.ends_with("n't")
+pub fn is_no(word: Str) -> Bool { is_not(word) or has_word("nay lie lies false deny", word) }
+
+pub fn is_not(word: Str) -> Bool {
+  has_word("no not never ne'er", word) or word.ends_with("n't")
 }
 
 // Whether a word changes what the table makes of a line.

@@ -5,8 +5,17 @@ import ./beats
 import ./village { Person }
 import ./vocabulary
 
-// Returns lower-case words, with each name in its plain spelling.
-pub fn words(line: Str) -> List<Text> {
+// The words between two pauses. They're in lower case, and each name has its plain spelling.
+pub type Phrase = List<Text>
+
+const pauses = ",.;:!?()–—…"
+
+pub fn phrases(line: Str) -> List<Phrase> {
+  dashed = line.replace("--", "—").replace(" - ", "—")
+  unicode.split_where(dashed, c => pauses.chars.any(pause => pause == c)).map(words)
+}
+
+pub fn words(line: Str) -> Phrase {
   unicode.split_where(line, c => not (beats.is_in_word(c) or is_hyphen(c))).flat_map(unhyphenated)
 }
 
