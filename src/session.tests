@@ -247,3 +247,18 @@ test "a cruel word for one woman doesn't insult another who is told an ordinary 
   events = session.take_events()
   expect events.has(:felt(:una, :insulted)) and events.has(:felt(:morag, :tickled))
 }
+
+fn first_feeling(person: Person, line: Str) -> Feeling? {
+  var session = opened(line)
+  for event in session.take_events() {
+    if event is :felt(who, feeling) and who == person { return feeling }
+  }
+
+  none
+}
+
+expect first_feeling(:una, "Morag is a hag and Una talks to hens") == :amused
+expect first_feeling(:una, "Morag is kind and Una has big feet") == :amused
+expect first_feeling(:morag, "Bonnie Morag, ugly Una") == :warmed
+expect first_feeling(:morag, "Mairi is a fool, Morag is kind") == :warmed
+expect first_feeling(:una, "Morag snores, Una is kind, Morag is a hag") == :warmed
