@@ -116,3 +116,55 @@ test "every way of saying not undoes a kind or cruel word, and none reaches past
     expect hear("{denial}{pause} {word} Una") == hear("{word} Una")
   }
 }
+
+// Each is a whole remark, with a * for its subject.
+const sayings: List<Str> = [
+  "* rode a goat",
+  "* snores",
+  "* talks to hens",
+  "* winks at crabs, she does",
+  "* is no fool",
+  "* is a hag",
+  "ugly *",
+  "* is kind",
+  "bonnie *",
+  "* bakes the finest bread",
+]
+
+fn together(first: Heard, second: Heard) -> (List<Gossip>, List<Person>) {
+  (first.teases + second.teases, first.praised + second.praised)
+}
+
+test "what's sung of one woman makes no difference to what's heard of another" {
+  first = each(sayings).replace("*", each("Morag", "Mairi"))
+  for saying in sayings {
+    second = saying.replace("*", "Una")
+    for link in [", ", "! ", " and ", " but ", ", while "] {
+      for line in [first + link + second, first + link + second + link + first] {
+        expect (line, together(hear(line), Heard {})) == (line, together(hear(first), hear(second)))
+      }
+    }
+  }
+}
+
+test "women who are named together share a remark, and nobody else's" {
+  shared = each("rode a goat", "talk to hens", "are fools", "are kind")
+  other = each(sayings).replace("*", "Effie")
+  pair = together(hear("Morag {shared}"), hear("Una {shared}"))
+  for line in [
+    "Morag and Una {shared}",
+    "Morag, Una {shared}",
+    "Last night Morag and Una {shared}",
+    "Morag {shared}, and Una too",
+  ] {
+    expect together(hear(line), Heard {}) == pair
+    expect together(hear("{line}, {other}"), Heard {}) == together(hear(line), hear(other))
+  }
+}
+
+expect hear("Goat? No! Una snores") == tease(:una, :snore, "snores")
+expect hear("In the bog, Una lost her shoe") == tease(:una, :bog, "bog")
+expect hear("Sorry, Una, for the goat") == Heard { praised: [:una] }
+expect hear("I love Morag, Effie, Una") == Heard { praised: [:morag, :effie, :una] }
+expect hear("Una is a hag, not Morag").teases[1..] == tease(:morag, none, none).teases
+expect hear("I spy Morag, but Una is a hag").teases[..1] == tease(:morag, none, "spy").teases
