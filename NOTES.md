@@ -26,6 +26,8 @@
   ignored.
 - A name is heard in any case and with any accents, split by hyphens ("Mo-rag"), or with an
   apostrophe for one inner letter ("Ishb'l"). The pieces of a longer word ("un-a-ware") aren't one.
+- Each woman who is named, Mairi included, gets her own part of the line. Names with nothing said
+  between them share one ("Morag and Una snore", "Morag snores, and Una too").
 - "No", "not" or "never" undoes a kind or cruel word among the next two, unless a pause such as a
   comma comes first.
 - Those who are teased answer in the order that they were named. Until then, the leader can't name

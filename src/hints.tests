@@ -25,7 +25,7 @@ test "a suggested line is heard as it was meant" (seed: u32) {
 
     heard = listen.hear(compose.banter(person, length, "", edit rng))
     expect heard.teases.map(gossip => (gossip.about, gossip.deed)) == [(person, none)]
-    expect not heard.is_cruel
+    expect not heard.teases[0].is_cruel
   }
 
   confession = compose.words_for(:confess(Deed.all[rng.below(Deed.all.size)]), length, "", edit rng)

@@ -1,11 +1,12 @@
 // Works out what the table makes of a line in the player's own words.
 import ./deeds { Deed }
+import ./remarks { Remark }
 import ./song { Gossip, teases_each_once }
 import ./village { Person, leader }
 import ./vocabulary
 import ./wording { Phrase }
 
-pub data Heard { teases: List<Gossip> = [], praised: List<Person> = [], is_cruel: Bool = false }
+pub data Heard { teases: List<Gossip> = [], praised: List<Person> = [] }
 
 type Tone = cruel(Text) | tale(Deed, Text) | kind
 
@@ -16,27 +17,24 @@ pub fn hear(line: Str) -> Heard {
     gossip.about != leader and not result.praised.has(gossip.about)
   }
 
-  phrases = wording.phrases(line)
   var heard = Heard {}
-  found = clauses(phrases)
-  for at, (about, clause) in found {
+  said = remarks.split(line)
+  people = named(line)
+  for at, about in people {
     invariant every gossip in heard.teases {
-      any done in 0..at { found[done].0 == gossip.about }
+      any done in 0..at { people[done] == gossip.about }
     }
 
     invariant every person in heard.praised {
-      any done in 0..at { found[done].0 == person }
+      any done in 0..at { people[done] == person }
     }
 
-    // In "Morag and Una rode the goat", Morag's part says nothing, so the whole line counts.
-    match tone(clause) else tone(phrases) {
+    phrases = said_of(about, said)
+    match tone(phrases) {
       some(:kind) => heard.praised.push(about)
       some(:tale(deed, word)) => heard.teases.push(Gossip { about, deed, word })
-      some(:cruel(word)) => {
-        heard.teases.push(Gossip { about, deed: none, word })
-        heard.is_cruel = true
-      }
-      none => heard.teases.push(Gossip { about, deed: none, word: last_big_word(phrases.join([])) })
+      some(:cruel(word)) => heard.teases.push(Gossip { about, deed: none, word, is_cruel: true })
+      none => heard.teases.push(Gossip { about, deed: none, word: last_big_word(phrases) })
     }
   }
 
@@ -60,7 +58,18 @@ pub fn plea(line: Str) -> Plea? {
 
 // Returns the neighbors whom a line names, in order.
 pub fn named(line: Str) -> List<Person> {
-  clauses(wording.phrases(line)).map(((about, _)) => about)
+  claim every later in 0..result.size {
+    result[later] != leader and every earlier in 0..later { result[earlier] != result[later] }
+  }
+
+  var people = List<Person>()
+  for phrase in wording.phrases(line) {
+    for word in phrase {
+      if neighbor_called(word) is some(person) and not people.has(person) { people.push(person) }
+    }
+  }
+
+  people
 }
 
 fn neighbor_called(word: Str) -> Person? {
@@ -70,42 +79,14 @@ fn neighbor_called(word: Str) -> Person? {
   if person == leader { none } else { person }
 }
 
-spec fn names_each_once(parts: [(Person, List<Phrase>)]) -> Bool {
-  every later in 0..parts.size {
-    parts[later].0 != leader and every earlier in 0..later { parts[earlier].0 != parts[later].0 }
-  }
-}
+fn said_of(person: Person, said: [Remark]) -> List<Phrase> {
+  own = said.filter(remark => remark.about.has(person)).flat_map(remark => remark.phrases)
+  [opening, first, ..] = said else return own
+  if not opening.about.is_empty() or not first.about.has(person) { return own }
 
-// Gives each neighbor the words from her name to the next new name. The first also gets those that
-// come before hers.
-fn clauses(phrases: [Phrase]) -> List<(Person, List<Phrase>)> {
-  claim names_each_once(result)
-
-  var found = List<(Person, List<Phrase>)>(), subject: Person? = none, clause = List<Phrase>()
-  for phrase in phrases {
-    invariant if subject is some(about) {
-      about != leader and every part in found { part.0 != about }
-    }
-
-    clause.push([])
-    for word in phrase {
-      invariant if subject is some(about) {
-        about != leader and every part in found { part.0 != about }
-      }
-
-      if neighbor_called(word) is some(next)
-          and next != subject
-          and not found.any(((about, _)) => about == next) {
-        if subject is some(about) { found.push((about, replace(edit clause, [[]]))) }
-        subject = next
-      }
-
-      clause[clause.size - 1].push(word)
-    }
-  }
-
-  if subject is some(about) { found.push((about, clause)) }
-  found
+  // The words before her name are hers too. But in "Goat? Una snores", the goat is an old tale.
+  if tone(own) is none { return opening.phrases + own }
+  opening.phrases.filter(phrase => tone([phrase]) is not some(:tale(_, _))) + own
 }
 
 fn tone(phrases: [Phrase]) -> Tone? {
@@ -172,6 +153,6 @@ fn last_cues(words: [Text]) -> Map<Deed, Text> {
   cues
 }
 
-fn last_big_word(words: [Text]) -> Text? {
-  words.last_where(word => not vocabulary.is_small(word) and Person.from_name(word) is none)
+fn last_big_word(phrases: [Phrase]) -> Text? {
+  phrases.join([]).last_where(word => remarks.is_big(word))
 }

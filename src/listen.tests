@@ -22,7 +22,9 @@ expect hear("Una is never a fool") == tease(:una, none, "fool")
 expect hear("Una is never kind") == tease(:una, none, "kind")
 expect hear("I don't love Una").praised == []
 expect hear("No, bonnie Una") == Heard { praised: [:una] }
-expect hear("Ishbel is an ugly darling") == Heard { ..tease(:ishbel, none, "ugly"), is_cruel: true }
+
+expect hear("Ishbel is an ugly darling")
+  == Heard { teases: [Gossip { about: :ishbel, deed: none, word: "ugly", is_cruel: true }] }
 
 expect hear("Bonnie Effie, heart of gold") == Heard { praised: [:effie] }
 expect hear("Una bakes the finest bread") == Heard { praised: [:una] }

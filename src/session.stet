@@ -5,7 +5,7 @@ import ./compose
 import ./listen { Heard }
 import ./mood { Feeling, Mood }
 import ./singers
-import ./song { Gossip, Manner, Meaning, Song, Tease, Verse }
+import ./song { Gossip, Meaning, Song, Tease, Verse }
 import ./village { Person, Village, leader, neighbors }
 
 // A verse does one unit of work on the cloth, and so does a laugh.
@@ -126,8 +126,7 @@ pub fn Session.open(village: Village, refrain: Str, line: Str, rng: random.Rng) 
 }
 
 fn leaders_verse(line: Str, heard: Heard) -> Verse {
-  manner = if heard.is_cruel { Manner.cruel } else { Manner.playful }
-  Verse { singer: leader, words: line, teases: heard.teases, manner }
+  Verse { singer: leader, words: line, teases: heard.teases }
 }
 
 // Sings a line of the player's, and all that follows until it's her turn again. If she has been

@@ -90,8 +90,7 @@ pub fn sing(edit song: Song, singer: Person, meaning: Meaning, edit rng: random.
 }
 
 pub fn barb(song: Song, tease: Tease) -> Barb {
-  // A verse can be cruel to one woman and tell an ordinary tale of another.
-  if tease.manner is :cruel and tease.gossip.deed is none { return :cruelty }
+  if tease.gossip.is_cruel { return :cruelty }
   if tease.manner is :eyewitness { return :testimony }
   if song.times_answered(tease.gossip) > 0 { return :old_news }
   deed = tease.gossip.deed else return :banter
@@ -217,7 +216,7 @@ fn overheard(song: Song, singer: Person, targets: [Person]) -> List<Choice> {
 
   var choices = List<Choice>()
   for verse in song.verses {
-    if verse.singer == singer or verse.manner is :cruel { continue }
+    if verse.singer == singer or verse.teases.any(gossip => gossip.is_cruel) { continue }
     for gossip in verse.teases {
       if targets.has(gossip.about) and song.times_answered(gossip) == 1 {
         choices.push(Choice {

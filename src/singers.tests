@@ -74,15 +74,10 @@ test "someone who saw nothing can only repeat what she heard, and only once" (se
 }
 
 test "a cruel word never comes round as hearsay" (seed: u32) {
-  opening = Verse {
-    singer: leader,
-    words: "La la la la la la la",
-    teases: [herring],
-    manner: :cruel,
-  }
-
+  insult = Gossip { ..herring, is_cruel: true }
+  opening = Verse { singer: leader, words: "La la la la la la la", teases: [insult] }
   var song = Song.open(Village { tales: [] }, "Hi ro", opening), rng = random.new(seed)
-  sing(edit song, :morag, :protest(herring), edit rng)
+  sing(edit song, :morag, :protest(insult), edit rng)
   expect tease(song, :una, Person.all, true, edit rng) is none
 }
 

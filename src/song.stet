@@ -5,9 +5,9 @@ import ./village { Person, Village, leader }
 
 // What a verse says about someone. It has no deed if it's banter that matches none, and its word
 // is the one that an answer can throw back.
-pub data Gossip { about: Person, deed: Deed?, word: Text? }
+pub data Gossip { about: Person, deed: Deed?, word: Text?, is_cruel: Bool = false }
 
-pub type Manner = playful | cruel | eyewitness
+pub type Manner = playful | eyewitness
 
 // What a neighbor can mean by a verse. Only the meanings that hold a Deed put one into words. The
 // others can give nothing away but the word that they throw back.

@@ -57,15 +57,17 @@ pub fn is_not(word: Str) -> Bool {
   has_word("no not never ne'er", word) or word.ends_with("n't")
 }
 
-// Whether a word changes what the table makes of a line.
-pub fn is_key_word(word: Str) -> Bool {
+pub fn is_but(word: Str) -> Bool { has_word("but while though", word) }
+
+// Whether a word makes more than banter of a remark.
+pub fn sets_tone(word: Str) -> Bool {
   is_cruel(word)
     or is_high_praise(word)
     or is_kind(word)
-    or is_yes(word)
-    or is_no(word)
     or Deed.all.any(deed => is_cue(word, deed))
 }
+
+pub fn is_key_word(word: Str) -> Bool { sets_tone(word) or is_yes(word) or is_no(word) }
 
 // Words that would be no use to throw back as a question.
 const small_words = """
@@ -73,7 +75,7 @@ const small_words = """
   them their our has had have was were are been does did will would can could should that this
   these those there here then than when where what who why how all any some too very just only now
   out off down again ever always yet got goes went say says said tell told know knows saw seen
-  about like one not never nay aye yes well
+  about like one not never nay aye yes well while though
   """
 
 pub fn is_small(word: Str) -> Bool {
