@@ -99,6 +99,12 @@ test "the leader's confession cheers the table, and her denial annoys the witnes
   expect denying.round == 4 and denying.song.waiting == []
 }
 
+test "the leader who only names someone else has neither confessed nor denied" {
+  var session = leader_teased()
+  session.lead(each("Morag did a jig", "Morag never sleeps"))
+  expect not session.take_events().any(event => event is :owned_up | :disbelieved(_))
+}
+
 test "the leader can divert, but not to someone who is owed an answer" {
   var session = leader_teased()
   session.sing(:morag, :repeat(session.song.verses[4].teases[1]))
