@@ -170,3 +170,17 @@ expect hear("Sorry, Una, for the goat") == Heard { praised: [:una] }
 expect hear("I love Morag, Effie, Una") == Heard { praised: [:morag, :effie, :una] }
 expect hear("Una is a hag, not Morag").teases[1..] == tease(:morag, none, none).teases
 expect hear("I spy Morag, but Una is a hag").teases[..1] == tease(:morag, none, "spy").teases
+
+test "a yes or a no that's about a neighbor makes no difference to the leader's plea" {
+  own = each("Aye", "I did", "I did not", "No", "I can't deny it", "That's a lie", "Hush now")
+  for word in "did didn't never not no true false lies guilty can't".words() {
+    for tease in ["Una {word} dance", "Una snores, she {word}", "Una snores and {word} hum"] {
+      expect (tease, plea(tease)) == (tease, none)
+      expect plea("{own}, {tease}") == plea(own) and plea("{tease}, {own}") == plea(own)
+    }
+  }
+}
+
+expect plea("Kirsty, that's a lie") == :denial
+expect plea("Kirsty I confess") == :confession
+expect plea("Mairi never did") == :denial
