@@ -45,7 +45,8 @@
   rounds of the last.
 - A sore tale that's sung of a merry woman is confessed, and cheers everyone.
 - The leader's confession of a fresh tale cheers everyone, and her denial annoys the witness. Any
-  other line of the right length also counts as her answer.
+  other line of the right length also counts as her answer. A yes or a no about a neighbor ("Una
+  never sleeps") is neither a confession nor a denial.
 - The whole table loses heart if the leader repeats a line of her own, or passes twice within three
   rounds.
 - The cloth takes 60 units of work: one for each verse, and one for each laugh.

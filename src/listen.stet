@@ -45,7 +45,7 @@ pub type Plea = confession | denial
 
 // Hears a line as the answer to a tease. Returns none if it says neither yes nor no.
 pub fn plea(line: Str) -> Plea? {
-  words = wording.words(line)
+  words = wording.phrases(line).flat_map(about_herself)
   first = try words.find_where(word => vocabulary.is_yes(word) or vocabulary.is_no(word))
   is_no = vocabulary.is_no(words[first])
   noes = words[first..].first_items(3).count(word => vocabulary.is_no(word))
@@ -54,6 +54,19 @@ pub fn plea(line: Str) -> Plea? {
   if words[first] == "did" and noes > 0 { return :denial }
   if is_no and words[first + 1..].first_items(1).has("deny") { return :confession }
   if is_no { :denial } else { :confession }
+}
+
+// Drops what follows a neighbor's name or a "she", as far as the next "I".
+fn about_herself(phrase: Phrase) -> List<Text> {
+  var own = List<Text>(), is_own = true
+  for word in phrase {
+    (stem, _) = word.cut('\'')
+    if stem == "she" or neighbor_called(word) is not none { is_own = false }
+    if stem == "i" { is_own = true }
+    if is_own { own.push(word) }
+  }
+
+  own
 }
 
 // Returns the neighbors whom a line names, in order.

@@ -15,7 +15,7 @@ pub fn phrases(line: Str) -> List<Phrase> {
   unicode.split_where(dashed, c => pauses.chars.any(pause => pause == c)).map(words)
 }
 
-pub fn words(line: Str) -> Phrase {
+fn words(line: Str) -> Phrase {
   unicode.split_where(line, c => not (beats.is_in_word(c) or is_hyphen(c))).flat_map(unhyphenated)
 }
 
