@@ -295,6 +295,12 @@ test "a refused refrain or opening line changes nothing that follows" (seed: u32
   expect fumbling.verses() == plain.verses()
 }
 
+test "a player who follows the hints isn't blamed for a line that she has sung before" {
+  var play = Play(6, 5)
+  while not play.is_over() { play.make(:take_hint) }
+  expect not play.printed.any(line => line.contains("had that verse already"))
+}
+
 test "/who marks a tale once it has been sung" {
   var play = Play(1, 7)
   expect not play.game.respond("/who")[0].contains("(sung)")
