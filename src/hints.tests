@@ -31,3 +31,14 @@ test "a suggested line is heard as it was meant" (seed: u32) {
   confession = compose.words_for(:confess(Deed.all[rng.below(Deed.all.size)]), length, "", edit rng)
   expect listen.plea(confession) == :confession
 }
+
+test "a hint is a new line that the table accepts, even when lines are short and few" {
+  var rng = random.new(each(0..30))
+  opening = "Thump the cloth along" + each("", ", O", ", hi ro")
+  var session = Session.open(Village.invent(edit rng), "Hi ro", opening, rng)
+  while session.outcome() is none {
+    line = suggest(session, edit rng)
+    expect not session.song.verses.any(verse => verse.singer == leader and verse.words == line)
+    session.lead(line)
+  }
+}
