@@ -20,23 +20,8 @@ pub fn words_for(meaning: Meaning, beats: Int, lyrics: Str, edit rng: random.Rng
     else panic("every meaning has a wording of five beats or fewer")
 }
 
-// Returns a kind line about someone, for the leader to borrow.
-pub fn praise(person: Person, beats: Int, lyrics: Str, edit rng: random.Rng) -> Text {
-  require beats >= min_beats
-
-  praise_drafts(person, Drafts(beats, lyrics)).finish(edit rng)
-    else panic("there is praise of five beats")
-}
-
-// Returns some harmless nonsense about someone, for the leader to borrow.
-pub fn banter(person: Person, beats: Int, lyrics: Str, edit rng: random.Rng) -> Text {
-  require beats >= min_beats
-
-  banter_drafts(person, Drafts(beats, lyrics)).finish(edit rng)
-    else panic("there is banter of five beats")
-}
-
-fn praise_drafts(person: Person, line: Drafts) -> Drafts {
+// Kind lines about someone, for the leader to borrow.
+pub fn praise_drafts(person: Person, line: Drafts) -> Drafts {
   line.ornament(["Oh, ", "Now, ", "Our own ", "I'll say that "])
     .then(["{person.called} "])
     .then([
@@ -54,7 +39,8 @@ fn praise_drafts(person: Person, line: Drafts) -> Drafts {
     .ornament([", my girls", ", and that's the truth", ", as all the island knows"])
 }
 
-fn banter_drafts(person: Person, line: Drafts) -> Drafts {
+// Harmless nonsense about someone, for the leader to borrow.
+pub fn banter_drafts(person: Person, line: Drafts) -> Drafts {
   line.ornament(["Oh, ", "Now, ", "They say that ", "Would you credit? "])
     .then(["{person.called} "])
     .then([
@@ -73,7 +59,7 @@ fn banter_drafts(person: Person, line: Drafts) -> Drafts {
     .ornament([", she does", ", and always has"])
 }
 
-fn drafts(meaning: Meaning, line: Drafts) -> Drafts {
+pub fn drafts(meaning: Meaning, line: Drafts) -> Drafts {
   match meaning {
     :tell(about, deed) => line.ornament([
       "Oh, ",

@@ -2,46 +2,48 @@
 import random
 import ./compose
 import ./deeds { Deed }
+import ./meter { Drafts }
 import ./mood { Mood }
 import ./session { Session }
 import ./song { Song, gossip_of }
 import ./village { leader }
 
-const max_tries = 8
-
-// Tries a few times for a line that she hasn't sung yet.
+// Repeats a line of hers only if she has sung every line that could be suggested.
 pub fn suggest(session: Session, edit rng: random.Rng) -> Text {
-  var line = candidate(session, edit rng)
-  for _ in 1..max_tries {
-    if not session.song.has_led(line) { break }
-    line = candidate(session, edit rng)
+  choices = ideas(session)
+  for idea in choices {
+    if idea.finish_where(edit rng, verse => not session.song.has_led(verse)) is some(line) {
+      return line
+    }
   }
 
-  line
+  choices[0].finish(edit rng) else panic("every idea has a wording of five beats or fewer")
 }
 
-fn candidate(session: Session, edit rng: random.Rng) -> Text {
-  song = session.song
-  lyrics = song.lyrics()
-  if song.due() is some(tease) {
+// Returns what she might sing, best first.
+fn ideas(session: Session) -> List<Drafts> {
+  line = Drafts(session.song.beats, session.song.lyrics())
+  if session.song.due() is some(tease) {
     deed = tease.gossip.deed else panic("only tales are told of the leader")
-    return compose.words_for(:confess(deed), song.beats, lyrics, edit rng)
+    return [compose.drafts(:confess(deed), line), compose.drafts(:work, line)]
   }
 
-  round = session.round
-  neediest = session.moods.min_by(mood => (mood.wants_rest(round), Int(mood.will)))
-    else panic("the table is never empty")
-  if not neediest.wants_rest(round) {
-    if safe_deed(song, neediest) is some(deed) {
-      return compose.words_for(:tell(neediest.person, deed), song.beats, lyrics, edit rng)
+  neediest_first = session.moods.sorted_by(mood => (mood.wants_rest(session.round), Int(mood.will)))
+  neediest_first.map(mood => idea_for(session, mood, line)) + [compose.drafts(:work, line)]
+}
+
+fn idea_for(session: Session, mood: Mood, line: Drafts) -> Drafts {
+  if not mood.wants_rest(session.round) {
+    if safe_deed(session.song, mood) is some(deed) {
+      return compose.drafts(:tell(mood.person, deed), line)
     }
 
-    if not neediest.is_flagging() or neediest.is_sated(round) {
-      return compose.banter(neediest.person, song.beats, lyrics, edit rng)
+    if not mood.is_flagging() or mood.is_sated(session.round) {
+      return compose.banter_drafts(mood.person, line)
     }
   }
 
-  compose.praise(neediest.person, song.beats, lyrics, edit rng)
+  compose.praise_drafts(mood.person, line)
 }
 
 // Returns something that the leader saw her do, which is still unsung and won't sting.

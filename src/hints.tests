@@ -19,11 +19,13 @@ test "a hint tells a tale only if the leader knows it and it won't sting" {
 test "a suggested line is heard as it was meant" (seed: u32) {
   var rng = random.new(seed)
   length = each(compose.min_beats..=16)
+  line = Drafts(length, "")
   for person in neighbors {
-    expect listen.hear(compose.praise(person, length, "", edit rng))
-      == listen.Heard { praised: [person] }
+    praise = compose.praise_drafts(person, line).finish(edit rng) else panic("no praise fits")
+    expect listen.hear(praise) == listen.Heard { praised: [person] }
 
-    heard = listen.hear(compose.banter(person, length, "", edit rng))
+    banter = compose.banter_drafts(person, line).finish(edit rng) else panic("no banter fits")
+    heard = listen.hear(banter)
     expect heard.teases.map(gossip => (gossip.about, gossip.deed)) == [(person, none)]
     expect not heard.teases[0].is_cruel
   }

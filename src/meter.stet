@@ -54,14 +54,23 @@ fn Drafts.extended(self, phrases: [Str], cost_per_beat: Int, cost_to_skip: Int?)
 
 // Picks a draft, and lilts away any beats that it leaves. Returns none if no draft was short
 // enough.
-pub fn Drafts.finish(self, edit rng: random.Rng) -> Text? {
-  var costs = List<Int>()
+pub fn Drafts.finish(self, edit rng: random.Rng) -> Text? { @finish_where(edit rng, _ => true) }
+
+// The same, but passes over any verse that isn't wanted.
+pub fn Drafts.finish_where(self, edit rng: random.Rng, is_wanted: fn(Str) -> Bool) -> Text? {
+  var costed = List<Draft>()
   for draft in @drafts {
-    costs.push(draft.cost + (@beats - draft.beats) * cost_of_lilted_beat + rng.below(cost_of_luck))
+    cost = draft.cost + (@beats - draft.beats) * cost_of_lilted_beat + rng.below(cost_of_luck)
+    costed.push(Draft { ..draft, cost })
   }
 
-  best = @drafts[try costs.find_min_by(cost => cost)]
-  best.words + lilt(@beats - best.beats)
+  costed.sort_by(draft => draft.cost)
+  for draft in costed {
+    verse = draft.words + lilt(@beats - draft.beats)
+    if is_wanted(verse) { return verse }
+  }
+
+  none
 }
 
 // Returns nonsense syllables, which is how a singer fills a line that's longer than her thought.
