@@ -17,6 +17,12 @@ pub fn hear(line: Str) -> Heard {
     gossip.about != leader and not result.praised.has(gossip.about)
   }
 
+  // Nobody who is named is passed over, and nobody else is drawn in.
+  claim every person: Person {
+    named(line).has(person)
+      == (result.praised.has(person) or any gossip in result.teases { gossip.about == person })
+  }
+
   var heard = Heard {}
   said = remarks.split(line)
   people = named(line)
@@ -27,6 +33,10 @@ pub fn hear(line: Str) -> Heard {
 
     invariant every person in heard.praised {
       any done in 0..at { people[done] == person }
+    }
+
+    invariant every done in 0..at {
+      heard.praised.has(people[done]) or any gossip in heard.teases { gossip.about == people[done] }
     }
 
     phrases = said_of(about, said)
