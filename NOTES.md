@@ -6,6 +6,15 @@
 - **May the player invent things?** "Singers reveal only what they know or have heard sung" binds
   the neighbors. The player may guess or lie. What she sings then counts as heard, and may come
   back around the table as hearsay.
+- **Is counting by spelling good enough?** It still miscounts some of the player's words ("karate",
+  "colonel"), and a neighbor who throws one back is then off the beat too. The alternatives are a
+  pronouncing dictionary, or neighbors who throw back only words from a checked list.
+- **What counts as an answer?** Any line of the leader's does, even one about the weather, and a
+  neighbor may answer banter by owning up to a different tale. The alternative is to insist on a
+  denial, a confession or a diversion, which would refuse honest answers that lack a key word.
+- **Is every name a tease?** Here it is, unless it comes with praise. So the answer "Aye, I rode a
+  goat, Ishbel" also accuses Ishbel of the goat. The alternative is to ignore a name that's only
+  called out, but key words can't always tell that from "Who rode a goat? Ishbel".
 
 ## Rules that must always hold
 1. Every verse, mine or a neighbor's, has as many beats as my opening line.
@@ -49,6 +58,7 @@
   never sleeps") is neither a confession nor a denial.
 - The whole table loses heart if the leader repeats a line of her own, or passes twice within three
   rounds.
+- A hint repeats a line of the leader's only if she has sung every line that it could suggest.
 - The cloth takes 60 units of work: one for each verse, and one for each laugh.
 - Someone who has had enough can't be won back, but the answers that are owed are sung before she
   leaves.
