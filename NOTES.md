@@ -1,33 +1,24 @@
 # Notes
 
 ## Open questions about the spec
-- **What is a beat?** It could be a stress or a syllable. Here it's a syllable, which a player can
-  count on her fingers and the program can show word by word.
-- **May the player invent things?** "Singers reveal only what they know or have heard sung" binds
-  the neighbors. The player may guess or lie. What she sings then counts as heard, and may come
-  back around the table as hearsay.
-- **Is counting by spelling good enough?** It still miscounts some of the player's words ("karate",
-  "colonel"), and a neighbor who throws one back is then off the beat too. The alternatives are a
-  pronouncing dictionary, or neighbors who throw back only words from a checked list.
-- **What counts as an answer?** Any line of the leader's does, even one about the weather, and a
-  neighbor may answer banter by owning up to a different tale. The alternative is to insist on a
-  denial, a confession or a diversion, which would refuse honest answers that lack a key word.
-- **Is every name a tease?** Here it is, unless it comes with praise. So the answer "Aye, I rode a
-  goat, Ishbel" also accuses Ishbel of the goat. The alternative is to ignore a name that's only
-  called out, but key words can't always tell that from "Who rode a goat? Ishbel".
+None. The owner has settled the earlier five as the program stands.
 
 ## Rules that must always hold
 1. Every verse, mine or a neighbor's, has as many beats as my opening line.
 2. My refrain comes back after every verse, just as I gave it.
-3. A neighbor sings only what she knows herself, or has heard sung earlier in this song.
+3. A neighbor sings only what she knows herself, or has heard sung earlier in this song. That
+   goes for her reply to a question too.
 4. Nobody, me included, is teased again before she has answered, and the song doesn't finish while
    anyone is still owed her answer.
 5. I win only if the cloth is done and everyone is still willing.
 6. A line that the table can't sing costs me nothing: I just try again.
+7. No neighbor ever teases her friend with that friend's sore tale.
+8. /who shows only true tales that I knew or have heard sung.
 
 ## Other rules that a player would notice
-- The opening line is the first verse, and may tease. It needs at least five beats, the fewest that
-  hold a name and a tale. There's no upper limit: neighbors fill a long line with "hi ro".
+- The opening line is the first verse, and may tease or ask. It needs at least five beats, the
+  fewest that hold a name and a tale. There's no upper limit: neighbors fill a long line with
+  "hi ro".
 - The refrain needn't match the beat. It needs a syllable, can't name a neighbor, and loses only
   the spaces around it.
 - A verse can't have numerals, symbols such as "&" or an emoji, or letters from another alphabet.
@@ -58,6 +49,29 @@
   never sleeps") is neither a confession nor a denial.
 - The whole table loses heart if the leader repeats a line of her own, or passes twice within three
   rounds.
+- A question begins with a neighbor's name and a comma, names exactly one other neighbor, ends with
+  "?", and isn't heard as a tale, praise or cruelty. It teases nobody. The name may be spelled in
+  any way that's heard, but "Morag's" and "O'Morag" are more than a name.
+- While the leader owes an answer, a question is refused with "Answer first", even if it's also off
+  the beat. Asking in the same words twice is a repeated line like any other.
+- The woman asked replies at once, even if the question finished the cloth. That counts as joining
+  in, leaves her mood alone, and isn't one of the round's two diversions and challenges.
+- She leaves a woman be who is flagging or wants a rest, grudge or no grudge. Otherwise she tells a
+  tale that she saw and that hasn't come up (the one that the leader doesn't know, then a harmless
+  one, then a sore one), or else repeats hearsay, or else has nothing to tell.
+- A tale has come up once anyone has sung it of its woman, even as a guess that was denied.
+- Morag and Effie are friends, and so are Kirsty and Una. A woman passes over her friend's sore
+  tale, even as hearsay of a thing that she never saw, and then sounds like one who knows nothing.
+- A woman who is stung by a neighbor's telling bears her a grudge from that moment, so it already
+  steers the diversion that may be her answer. The leader's teases start none.
+- While she bears it her laughs do no work, she teases that woman if she can when she diverts or
+  leads, and she tells that woman's sore tale first when asked. The table's laugh at the leader's
+  confession still counts.
+- Only a line that praises both women ends a grudge, in both directions, and even if they've had
+  praise enough. A win with a grudge standing names each pair who aren't speaking, once.
+- /who lists a tale that the leader didn't know once a neighbor tells, vouches for or confesses it.
+  Its only mark is "(heard from Morag)", for the first who did, who may be the woman herself.
+- A hint may be a question or a peacemaking line, and goes only by what the leader knows and sees.
 - A hint repeats a line of the leader's only if she has sung every line that it could suggest.
 - The cloth takes 60 units of work: one for each verse, and one for each laugh.
 - Someone who has had enough can't be won back, but the answers that are owed are sung before she
