@@ -133,6 +133,18 @@ fn expect_honest(verse: Printed, earlier: [Printed], village: Village) {
   expect earlier.any(heard => teased_in(heard).has(about) and is_echo_of(word, heard))
 }
 
+fn expect_loyal(verse: Printed, village: Village) {
+  about = teased_in(verse).first() else return
+  pair = [verse.singer.called, about.called].sorted().join(" ")
+  if pair != "Effie Morag" and pair != "Kirsty Una" { return }
+  for tale in village.tales.filter(tale => tale.about == about and tale.is_sore) {
+    expect not verse.reading.deeds.has(tale.deed)
+    if verse.reading.echo is some(word) {
+      expect word != tale.deed.topic and not by_hand.words(tale.deed.phrases()[0]).has(word)
+    }
+  }
+}
+
 // A neighbor answers the tease that she was given, and not some other.
 fn expect_answer(verse: Printed, tease: Printed) {
   expect verse.reading.gist is :denial | :confession | :brush_off
@@ -167,6 +179,7 @@ fn Play.expect_rules(self) {
     @expect_offers_judged(verses, at, owed)
     expect by_hand.beats(verse.words) == @length
     if verse.singer != leader { expect_honest(verse, verses[..at], @game.village) }
+    expect_loyal(verse, @game.village)
 
     // Answers come in turn, and nobody answers who wasn't teased.
     if owed.any(debt => debt.to == verse.singer) {
@@ -314,4 +327,11 @@ test "any line at all is either sung or refused" (lines: List<Text>, bytes: List
   for line in lines {
     if game.prompt() is not none { _ = game.respond(line) }
   }
+}
+
+test "the introduction and /who say who are friends" {
+  var play = Play(7, 7)
+  friends = "Morag and Effie are friends, and so are Kirsty and Una. Ishbel keeps to herself."
+  expect play.game.introduction().lines().has(friends)
+  expect play.game.respond("/who")[0].lines().has(friends)
 }

@@ -53,6 +53,9 @@ pub fn line_prompt(song: Song) -> Text {
   "{tease.by.called} means you! Confess, deny it or name someone else, in {song.beats} beats:"
 }
 
+const friendships =
+  "Morag and Effie are friends, and so are Kirsty and Una. Ishbel keeps to herself."
+
 // Introduces each woman, with what the leader has seen her do.
 pub fn acquaintance(village: Village, song: read Song?) -> Text {
   var lines = List<Text>()
@@ -69,6 +72,7 @@ pub fn acquaintance(village: Village, song: read Song?) -> Text {
     }
   }
 
+  lines.push(friendships)
   lines.join("\n")
 }
 

@@ -4,24 +4,27 @@ import ./compose
 import ./deeds { Deed }
 import ./mood { Barb, Feeling }
 import ./song {
-  Gossip, Manner, Meaning, Song, Tease, Verse, gossip_of, has_source, is_reply, was_sung,
+  Gossip, Manner, Meaning, Song, Tease, Verse, betrays, gossip_of, has_source, is_reply, was_sung,
 }
 import ./village { Person }
 
 pub spec fn may_sing(singer: Person, meaning: Meaning, song: Song) -> Bool {
   has_source(singer, meaning, song.village, song.verses)
     and is_in_turn(singer, meaning, song)
-    and if teased_by(meaning) is some(gossip) {
-      gossip.about != singer and not song.is_waiting(gossip.about)
-    }
+    and if teased_by(meaning) is some(gossip) { is_fair(singer, gossip, song) }
 }
 
 // A tease that she may sing, once she has no answer left to give.
 pub spec fn may_tease(singer: Person, meaning: Meaning, song: Song) -> Bool {
   has_source(singer, meaning, song.village, song.verses)
     and teased_by(meaning) is some(gossip)
-    and gossip.about != singer
+    and is_fair(singer, gossip, song)
+}
+
+spec fn is_fair(singer: Person, gossip: Gossip, song: Song) -> Bool {
+  gossip.about != singer
     and not song.is_waiting(gossip.about)
+    and not betrays(singer, gossip, song.village)
 }
 
 // Someone who has been teased sings nothing but her answer, and that only when it's due.
@@ -163,7 +166,10 @@ pub fn witness(song: Song, about: Person, deed: Deed, listeners: [Person]) -> Pe
 
   if song.is_waiting(about) { return none }
   listeners.first_where(person => {
-    person != about and not song.is_waiting(person) and song.village.knows(person, about, deed)
+    person != about
+      and not song.is_waiting(person)
+      and song.village.knows(person, about, deed)
+      and not song.village.is_kept_quiet(person, about, deed)
   })
 }
 
@@ -191,12 +197,14 @@ fn seen(song: Song, singer: Person, targets: [Person], is_hurt: Bool) -> List<Ch
     choice.meaning is :tell(about, deed)
       and targets.has(about)
       and song.village.knows(singer, about, deed)
+      and not betrays(singer, gossip_of(about, deed), song.village)
   }
 
   var choices = List<Choice>()
   for tale in song.village.tales {
     if targets.has(tale.about)
         and tale.is_known_to(singer)
+        and not song.village.is_kept_quiet(singer, tale.about, tale.deed)
         and song.times_answered(gossip_of(tale.about, tale.deed)) == 0 {
       weight = if not tale.is_sore { 8 } else if is_hurt { 24 } else { 2 }
       choices.push(Choice { meaning: :tell(tale.about, tale.deed), weight })
@@ -212,13 +220,16 @@ fn overheard(song: Song, singer: Person, targets: [Person]) -> List<Choice> {
     choice.meaning is :repeat(gossip)
       and targets.has(gossip.about)
       and was_sung(gossip, song.verses)
+      and not betrays(singer, gossip, song.village)
   }
 
   var choices = List<Choice>()
   for verse in song.verses {
     if verse.singer == singer or verse.teases.any(gossip => gossip.is_cruel) { continue }
     for gossip in verse.teases {
-      if targets.has(gossip.about) and song.times_answered(gossip) == 1 {
+      if targets.has(gossip.about)
+          and song.times_answered(gossip) == 1
+          and not song.village.is_kept_quiet(singer, gossip.about, gossip.deed) {
         choices.push(Choice {
           meaning: :repeat(gossip),
           weight: if singer == :una { 6 } else { 1 },

@@ -1,4 +1,4 @@
-import ./village { Tale, Village, leader }
+import ./village { Tale, Village, leader, neighbors }
 
 const goat = Tale { about: :morag, deed: :goat, is_sore: false, witnesses: [:una] }
 const cake = Tale { about: :effie, deed: :cake, is_sore: true, witnesses: [:morag] }
@@ -86,4 +86,24 @@ test "a witness doesn't tell a tale afresh once it has been answered" (seed: u32
   var song = opened_with(gossip), rng = random.new(seed)
   sing(edit song, :morag, :confess(:goat), edit rng)
   expect tease(song, :una, [:morag], false, edit rng) == :repeat(gossip)
+}
+
+test "a woman passes over her friend's sore tale, and nobody else's" (seed: u32) {
+  (singer, about) = (each(neighbors), each(neighbors))
+  if singer == about { return }
+  pair = [singer.called, about.called].sorted().join(" ")
+  is_sore = each(true, false)
+  is_quiet = is_sore and (pair == "Effie Morag" or pair == "Kirsty Una")
+
+  tales = Village { tales: [Tale { about, deed: :cake, is_sore, witnesses: [singer] }] }
+  opening = Verse { singer: leader, words: "La la la la la la la" }
+  var song = Song.open(tales, "Hi ro", opening), rng = random.new(seed)
+  expect (tease(song, singer, [about], true, edit rng) is none) == is_quiet
+  expect (witness(song, about, :cake, [singer]) is none) == is_quiet
+
+  // Once the leader has sung it, in a word of her own, it's hearsay.
+  gossip = Gossip { about, deed: :cake, word: "pudding" }
+  song.sing(Verse { ..opening, teases: [gossip] })
+  sing(edit song, about, :protest(gossip), edit rng)
+  expect (tease(song, singer, [about], true, edit rng) is none) == is_quiet
 }

@@ -59,6 +59,10 @@ pub type Song {
       any tale in @village.tales { tale.about == verse.singer and tale.deed == deed }
     }
   }
+  // No neighbor ever teases her friend with that friend's sore tale.
+  claim every verse in @verses {
+    every gossip in verse.teases { not betrays(verse.singer, gossip, @village) }
+  }
   // No verse teases one woman twice, or teases its own singer.
   claim every verse in @verses {
     teases_each_once(verse.teases) and not is_teased(verse.singer, verse)
@@ -109,6 +113,13 @@ pub spec fn is_reply(meaning: Meaning, gossip: Gossip) -> Bool {
     :volunteer(_) => gossip.deed is none
     :tell(_, _) | :vouch(_, _) | :repeat(_) | :thank | :doubt_flattery | :work => false
   }
+}
+
+pub spec fn betrays(singer: Person, gossip: Gossip, village: Village) -> Bool {
+  (singer, gossip.about) is (:morag, :effie) | (:effie, :morag) | (:kirsty, :una) | (:una, :kirsty)
+    and any tale in village.tales {
+      tale.is_sore and tale.about == gossip.about and gossip.deed == tale.deed
+    }
 }
 
 pub spec fn teases_each_once(teases: [Gossip]) -> Bool {
@@ -205,6 +216,7 @@ pub fn Song.sing(edit self, take verse: Verse) {
   proved require is_honest(verse, @village, @verses)
   proved require teases_each_once(verse.teases) and not is_teased(verse.singer, verse)
   proved require every gossip in verse.teases { not @is_waiting(gossip.about) }
+  proved require every gossip in verse.teases { not betrays(verse.singer, gossip, @village) }
   proved require if @is_waiting(verse.singer) { answers(verse, @waiting[0].gossip) }
   claim @follows_from(old self, old verse)
 

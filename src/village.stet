@@ -15,6 +15,14 @@ pub table Person | called: Str | nature: Str {
 pub const leader = Person.mairi
 pub const neighbors: List<Person> = [:morag, :effie, :ishbel, :kirsty, :una]
 
+pub table friend(person: Person) -> Person? {
+  :morag            => :effie
+  :effie            => :morag
+  :kirsty           => :una
+  :una              => :kirsty
+  :ishbel or :mairi => none
+}
+
 // Something that really happened. A sore tale is one that its subject is ashamed of.
 pub data Tale { about: Person, deed: Deed, is_sore: Bool, witnesses: List<Person> }
 
@@ -54,4 +62,10 @@ pub fn Village.knows(self, person: Person, about: Person, deed: Deed) -> Bool {
 // Returns none if it never happened.
 pub fn Village.tale(self, about: Person, deed: Deed) -> Tale? {
   @tales.first_where(tale => tale.about == about and tale.deed == deed)
+}
+
+// Whether this is the sore tale of a friend of hers, which she passes over.
+pub fn Village.is_kept_quiet(self, singer: Person, about: Person, deed: Deed?) -> Bool {
+  friend(singer) == about
+    and @tales.any(tale => tale.about == about and tale.deed == deed and tale.is_sore)
 }
