@@ -6,24 +6,24 @@ import ./village { Person }
 // Every word that the neighbors, the hints or the tests' own player can sing, split into syllables
 // by hand. Say a new word aloud before you add it, and don't ask the program.
 const dictionary = """
-  a ach ah all an and are as at ate aye baked barn be bed beg begged best bit black blamed bless
+  a ach ah all an and are as ask at ate aye baked barn be bed beg begged best bit black blamed bless
   blush boat boats bog bogs boots bought bread break breath burn burnt but buy by cake can care cat
   churn close cloth cock counts cows crabs crowed cups cut cuts danced dark dawn day dear dears deep
-  did do does dog don't done drained dram ear eggs else eyes false far fib find fish five fled for
-  found friend friends from get ghost ghosts girl girls give glen go goat goats god goes gold good
-  got grey gulls ha had hag half hand hands hard has hat hats hay hear heard heart hens her here
-  here's hi hid his ho home hu hush i i'd i'll i've if in is it it's jar joy just keep keeps kind
-  kirk kiss kissed knits know knows la laird laird's land lass last laugh lay lean leave leaves left
-  lend let lie life lift loch long look lost loud love make man may me mind missed moon more much my
-  night nine no noon nose not notes now o och of oh old on one our out own pass peace peat peats pet
-  pig pinched pipe place plain poached psalm push put rain ram ran read rent rest rhyme rhymes ri
-  right ro rode round rowed sake sang sank save saw say sea seal seals searched set shame shawl she
-  sheep shoes shreds shy since sing slept smoked snored so sold spent spoils spoons sprat stole
-  stone stop sung swam swear sweet tale tales talk talks tea tell tells than thanks that that's
-  thatch the them there there's these they think this thought through thump tide till times to toes
-  tongue too took town true truth tune turn tut tweed twice two us voice wait wall want warm warmed
-  was we'll we've wear well were wet whale what wheesht when while whole will winks with wool word
-  worse would wrong wrote yes you you'll you're you've your
+  did do does dog don't done drained dram ear eggs else end eyes false far fib find fish five fled
+  for found friend friends from get ghost ghosts girl girls give glen go goat goats god goes gold
+  good got grey gulls ha had hag half hand hands hard has hat hats have hay hear heard heart hens
+  her here here's hi hid his ho home hu hush i i'd i'll i've if in is it it's jar joy just keep
+  keeps kind kirk kiss kissed knits know knows la laird laird's land lass last laugh lay lean leave
+  leaves left lend let lie life lift like loch long look lost loud love make man may me mind missed
+  moon more much my night nine no noon nose not notes now o och of oh old on one our out own pass
+  peace peat peats pet pig pinched pipe place plain poached poor psalm push put rain ram ran read
+  rent rest rhyme rhymes ri right ro rode round rowed sake sang sank save saw say sea seal seals
+  searched set shame share shawl she sheep shoes should shreds shy since sing slept smoked snored so
+  sold spent spoils spoons sprat stole stone stop sung swam swear sweet tale tales talk talks tea
+  tell tells than thanks that that's thatch the them there there's these they think this thought
+  through thump tide till times to toes tongue too took town true truth tune turn tut tweed twice
+  two us voice wait wall want warm warmed was we'll we've wear well were wet whale what wheesht when
+  while whole will winks with wool word worse would wrong wrote yes you you'll you're you've your
 
   a-cross af-ter a-gain a-ground a-light a-lone al-ways a-mong ar-gues a-round bak-ing bal-lad
   ban-nock ban-nocks beat-ing be-fore be-hind bet-ter bon-nie brav-est but-ter but-ter's com-ing
@@ -31,11 +31,11 @@ const dictionary = """
   fair-est fa-ther's fer-ry-man fid-dler fin-est fish-ing flow-er for-give for-got glas-gow
   good-night gran-ny's heav-y her-ring hon-ey hurt-ful hus-band's in-com-pre-hen-si-bil-i-ty in-deed
   ish-bel is-land is-n't kind-est kind-ly kir-sty kiss-es land-ed let-ters lis-ten lob-ster loud-er
-  mai-ri mar-ket mo-rag mor-sel my-self nev-er oth-er oth-ers peo-ple's pit-y's poach-ing por-ridge
-  preach-er py-ja-mas re-fused rich-er sail-or salm-on ser-e-nad-ed ser-mon shear-ing sleep-ing
-  smok-ing smug-gled snor-ing some-one some-thing stock-ings sug-ar sug-ars sun-day sun-shine
-  sun-wise sweet-est thin-ner trou-bles tum-bled twen-ty u-na un-til wed-ding whis-ky whis-tles
-  wick-ed wom-an
+  mai-ri mar-ket mo-rag mor-sel my-self nev-er noth-ing oth-er oth-ers peo-ple's pit-y's poach-ing
+  por-ridge preach-er py-ja-mas re-fused rich-er sail-or salm-on ser-e-nad-ed ser-mon shear-ing
+  sleep-ing smok-ing smug-gled snor-ing some-one some-thing stock-ings sug-ar sug-ars sun-day
+  sun-shine sun-wise sweet-est thin-ner trou-bles tum-bled twen-ty u-na un-til wed-ding whis-ky
+  whis-tles wick-ed wom-an
   """
 
 const syllables: Map<Text, Int> =
@@ -53,7 +53,7 @@ pub fn beats(line: Str) -> Int {
 
 expect beats("Morag, that's a fib: you kissed the ferryman!") == 11
 
-pub type Gist = tease | praise | confession | denial | brush_off | small_talk
+pub type Gist = tease | praise | confession | denial | brush_off | mercy | no_news | small_talk
 
 // What a verse says to someone who only hears it. Its echo is a word that's thrown back at its
 // start, as in "Herring? Not I".
@@ -118,6 +118,10 @@ pub fn read(singer: Person, verse: Str) -> Reading {
     if has_any(spaced, praises) { :praise } else { :tease }
   } else if not deeds.is_empty() and said.has("i") {
     :confession
+  } else if has_any(spaced, "leave her be") {
+    :mercy
+  } else if has_any(spaced, "nothing to tell, nothing at all to tell") {
+    :no_news
   } else if has_any(spaced, denials) {
     :denial
   } else if has_any(spaced, brush_offs) and not has_any(spaced, modesties) {

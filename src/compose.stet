@@ -210,6 +210,22 @@ pub fn drafts(meaning: Meaning, line: Drafts) -> Drafts {
       "Too much sugar spoils the tea",
       "I've heard that tune from you before",
     ]).ornament([", my dear", ", now let it rest", ", go sing of someone else"])
+    :leave_be => line.ornament(["Ach, ", "Not now: ", "Poor lass, ", "She has had her share, so "])
+      .then([
+        "I'll leave her be",
+        "I will leave her be",
+        "I think I'll leave her be",
+        "I'll leave her be for now",
+      ])
+      .ornament([", my dear", ", and so should you", ", and let her get her breath"])
+    :tell_nothing => line.ornament(["Ach, ", "Of her, ", "Well now, ", "Ask all you like, but "])
+      .then([
+        "I've nothing to tell",
+        "I have nothing to tell",
+        "I've nothing to tell you",
+        "I've nothing at all to tell",
+      ])
+      .ornament([", my dear", ", so pass the cloth", ", and there's an end of it"])
     :work => line.then([
       "Thump the cloth",
       "Around it goes",

@@ -5,7 +5,7 @@ import ./village { leader, neighbors }
 fn about_una(word: Text?) -> Gossip { Gossip { about: :una, deed: none, word } }
 
 fn every_meaning() -> List<Meaning> {
-  var meanings: List<Meaning> = [:thank, :doubt_flattery, :work]
+  var meanings: List<Meaning> = [:thank, :doubt_flattery, :leave_be, :tell_nothing, :work]
   for deed in Deed.all {
     meanings.extend([:tell(:morag, deed), :confess(deed), :volunteer(deed), :unburden(deed)])
     meanings.push(:vouch(:morag, deed))
@@ -71,6 +71,8 @@ fn says(reading: Reading, meaning: Meaning) -> Bool {
       plain == Reading { gist: :denial } and echoes(reading, gossip)
     :brush_off(gossip) | :wave_away(gossip) =>
       plain == Reading { gist: :brush_off } and echoes(reading, gossip)
+    :leave_be => reading == Reading { gist: :mercy }
+    :tell_nothing => reading == Reading { gist: :no_news }
     :thank | :doubt_flattery | :work => reading == Reading { gist: :small_talk }
   }
 }

@@ -6,7 +6,7 @@ import ./mood { Barb, Feeling }
 import ./song {
   Gossip, Manner, Meaning, Song, Tease, Verse, betrays, gossip_of, has_source, is_reply, was_sung,
 }
-import ./village { Person }
+import ./village { Person, Tale, leader }
 
 pub spec fn may_sing(singer: Person, meaning: Meaning, song: Song) -> Bool {
   has_source(singer, meaning, song.village, song.verses)
@@ -59,7 +59,8 @@ fn mentioned_by(singer: Person, meaning: Meaning) -> Gossip? {
   match meaning {
     :confess(deed) | :volunteer(deed) | :unburden(deed) => gossip_of(singer, deed)
     :deny(gossip) | :protest(gossip) | :brush_off(gossip) | :wave_away(gossip) => gossip
-    :tell(_, _) | :vouch(_, _) | :repeat(_) | :thank | :doubt_flattery | :work => none
+    :tell(_, _) | :vouch(_, _) | :repeat(_) => none
+    :thank | :doubt_flattery | :leave_be | :tell_nothing | :work => none
   }
 }
 
@@ -187,9 +188,32 @@ pub fn tease(
   claim if result is some(meaning) { may_tease(singer, meaning, song) }
 
   fair_game = targets.filter(target => target != singer and not song.is_waiting(target))
-  choices = seen(song, singer, fair_game, is_hurt) + overheard(song, singer, fair_game)
+  choose(seen(song, singer, fair_game, is_hurt) + overheard(song, singer, fair_game), edit rng)
+}
+
+// Chooses what to sing when she's asked about a woman who is fair game.
+pub fn reply(song: Song, singer: Person, about: Person, edit rng: random.Rng) -> Meaning {
+  proved require about != singer and song.waiting.is_empty()
+  claim may_sing(singer, result, song)
+
+  untold = song.village.tales.filter(tale => tale.about == about and can_tell(song, singer, tale))
+  if untold.min_by(tale => (tale.is_known_to(leader), tale.is_sore)) is some(best) {
+    return :tell(about, best.deed)
+  }
+
+  choose(overheard(song, singer, [about]), edit rng) else :tell_nothing
+}
+
+fn choose(choices: [Choice], edit rng: random.Rng) -> Meaning? {
   at = try rng.weighted(choices.map(choice => F64(choice.weight)))
   choices[at].meaning
+}
+
+// She saw it, it hasn't come up in the song, and it wouldn't shame a friend.
+fn can_tell(song: Song, singer: Person, tale: Tale) -> Bool {
+  tale.is_known_to(singer)
+    and song.times_answered(gossip_of(tale.about, tale.deed)) == 0
+    and not song.village.is_kept_quiet(singer, tale.about, tale.deed)
 }
 
 fn seen(song: Song, singer: Person, targets: [Person], is_hurt: Bool) -> List<Choice> {
@@ -202,10 +226,7 @@ fn seen(song: Song, singer: Person, targets: [Person], is_hurt: Bool) -> List<Ch
 
   var choices = List<Choice>()
   for tale in song.village.tales {
-    if targets.has(tale.about)
-        and tale.is_known_to(singer)
-        and not song.village.is_kept_quiet(singer, tale.about, tale.deed)
-        and song.times_answered(gossip_of(tale.about, tale.deed)) == 0 {
+    if targets.has(tale.about) and can_tell(song, singer, tale) {
       weight = if not tale.is_sore { 8 } else if is_hurt { 24 } else { 2 }
       choices.push(Choice { meaning: :tell(tale.about, tale.deed), weight })
     }

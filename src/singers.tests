@@ -107,3 +107,44 @@ test "a woman passes over her friend's sore tale, and nobody else's" (seed: u32)
   sing(edit song, about, :protest(gossip), edit rng)
   expect (tease(song, singer, [about], true, edit rng) is none) == is_quiet
 }
+
+// Asks Ishbel about Morag until she has nothing to tell, and returns her replies.
+fn replies(tales: List<Tale>) -> List<Meaning> {
+  opening = Verse { singer: leader, words: "La la la la la la la" }
+  var song = Song.open(Village { tales }, "Hi ro", opening), rng = random.new(1)
+  var sung = List<Meaning>()
+  loop {
+    meaning = reply(song, :ishbel, :morag, edit rng)
+    sung.push(meaning)
+    sing(edit song, :ishbel, meaning, edit rng)
+    due = song.due() else return sung
+    sing(edit song, :morag, :deny(due.gossip), edit rng)
+  }
+}
+
+test "a reply is the tale that the leader doesn't know, then a harmless one, then a sore one" {
+  is_secret_sore = each(true, false)
+  var tales: List<Tale> = [
+    Tale { about: :morag, deed: :hat, is_sore: true, witnesses: [:ishbel, leader] },
+    Tale { about: :morag, deed: :bog, is_sore: false, witnesses: [:ishbel, leader] },
+    Tale { about: :morag, deed: :pipe, is_sore: is_secret_sore, witnesses: [:ishbel] },
+    Tale { about: :morag, deed: :goat, is_sore: false, witnesses: [:una] },
+    Tale { about: :effie, deed: :cake, is_sore: false, witnesses: [:ishbel] },
+  ]
+  var rng = random.new(each(0..10))
+  rng.shuffle(edit tales)
+  expect replies(tales)
+    == [:tell(:morag, :pipe), :tell(:morag, :bog), :tell(:morag, :hat), :tell_nothing]
+}
+
+test "a reply is hearsay only when she has no tale, and then only once" (seed: u32) {
+  var song = opened_with(herring), rng = random.new(seed)
+  sing(edit song, :morag, :deny(herring), edit rng)
+  expect reply(song, :una, :morag, edit rng) == :tell(:morag, :goat)
+  expect reply(song, :kirsty, :effie, edit rng) == :tell_nothing
+  expect reply(song, :kirsty, :morag, edit rng) == :repeat(herring)
+
+  sing(edit song, :kirsty, :repeat(herring), edit rng)
+  sing(edit song, :morag, :wave_away(herring), edit rng)
+  expect reply(song, :ishbel, :morag, edit rng) == :tell_nothing
+}

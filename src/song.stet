@@ -24,6 +24,8 @@ pub type Meaning =
   | wave_away(Gossip)
   | thank
   | doubt_flattery
+  | leave_be
+  | tell_nothing
   | work
 
 pub data Verse {
@@ -111,7 +113,8 @@ pub spec fn is_reply(meaning: Meaning, gossip: Gossip) -> Bool {
     :deny(heard) | :protest(heard) | :brush_off(heard) | :wave_away(heard) => heard == gossip
     :confess(deed) | :unburden(deed) => gossip.deed == deed
     :volunteer(_) => gossip.deed is none
-    :tell(_, _) | :vouch(_, _) | :repeat(_) | :thank | :doubt_flattery | :work => false
+    :tell(_, _) | :vouch(_, _) | :repeat(_) => false
+    :thank | :doubt_flattery | :leave_be | :tell_nothing | :work => false
   }
 }
 
@@ -149,7 +152,7 @@ pub spec fn has_source(
     :confess(deed) | :volunteer(deed) | :unburden(deed) => village.knows(singer, singer, deed)
     :repeat(gossip) | :deny(gossip) | :protest(gossip) | :brush_off(gossip) | :wave_away(gossip) =>
       was_sung(gossip, earlier)
-    :thank | :doubt_flattery | :work => true
+    :thank | :doubt_flattery | :leave_be | :tell_nothing | :work => true
   }
 }
 
@@ -163,7 +166,8 @@ spec fn is_true_to(verse: Verse, meaning: Meaning) -> Bool {
       verse.teases.is_empty() and verse.mentions == gossip_of(verse.singer, deed)
     :deny(gossip) | :protest(gossip) | :brush_off(gossip) | :wave_away(gossip) =>
       verse.teases.is_empty() and verse.mentions == gossip
-    :thank | :doubt_flattery | :work => verse.teases.is_empty() and verse.mentions is none
+    :thank | :doubt_flattery | :leave_be | :tell_nothing | :work =>
+      verse.teases.is_empty() and verse.mentions is none
   }
 }
 
