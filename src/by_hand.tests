@@ -20,10 +20,11 @@ const dictionary = """
   rent rest rhyme rhymes ri right ro rode round rowed sake sang sank save saw say sea seal seals
   searched set shame share shawl she sheep shoes should shreds shy since sing slept smoked snored so
   sold spent spoils spoons sprat stole stone stop sung swam swear sweet tale tales talk talks tea
-  tell tells than thanks that that's thatch the them there there's these they think this thought
-  through thump tide till times to toes tongue too took town true truth tune turn tut tweed twice
-  two us voice wait wall want warm warmed was we'll we've wear well were wet whale what wheesht when
-  while whole will winks with wool word worse would wrong wrote yes you you'll you're you've your
+  tell tells than thanks that that's thatch the them then there there's these they think this
+  thought through thump tide till times to toes tongue too took town true truth tune turn tut tweed
+  twice two us voice wait wall want warm warmed was we'll we've wear well were wet whale what
+  wheesht when while whole will winks with wool word worse would wrong wrote yes you you'll you're
+  you've your
 
   a-cross af-ter a-gain a-ground a-light a-lone al-ways a-mong ar-gues a-round bak-ing bal-lad
   ban-nock ban-nocks beat-ing be-fore be-hind bet-ter bon-nie brav-est but-ter but-ter's com-ing
@@ -53,7 +54,16 @@ pub fn beats(line: Str) -> Int {
 
 expect beats("Morag, that's a fib: you kissed the ferryman!") == 11
 
-pub type Gist = tease | praise | confession | denial | brush_off | mercy | no_news | small_talk
+pub type Gist =
+  | tease
+  | praise
+  | question
+  | confession
+  | denial
+  | brush_off
+  | mercy
+  | no_news
+  | small_talk
 
 // What a verse says to someone who only hears it. Its echo is a word that's thrown back at its
 // start, as in "Herring? Not I".
@@ -115,7 +125,14 @@ pub fn read(singer: Person, verse: Str) -> Reading {
 
   deeds = Deed.all.filter(deed => has_any(spaced, signs(deed)))
   gist: Gist = if not named.is_empty() {
-    if has_any(spaced, praises) { :praise } else { :tease }
+    is_asked = named.size == 2 and verse.starts_with("{named[0].called},") and verse.ends_with("?")
+    if has_any(spaced, praises) {
+      :praise
+    } else if is_asked and deeds.is_empty() {
+      :question
+    } else {
+      :tease
+    }
   } else if not deeds.is_empty() and said.has("i") {
     :confession
   } else if has_any(spaced, "leave her be") {

@@ -12,6 +12,7 @@ type Move =
   | banter(Person)
   | praise(Person)
   | insult(Person)
+  | ask(Person, Person)
   | confess
   | deny
   | miscount
@@ -43,8 +44,8 @@ fn Play.offer(edit self, line: Str) {
 }
 
 // Fills a line out to the song's length.
-fn Play.sing(edit self, start: Str) {
-  @offer(start + " O".repeat(max(@length - by_hand.beats(start), 0)))
+fn Play.sing(edit self, start: Str, end: Str = "") {
+  @offer(start + " O".repeat(max(@length - by_hand.beats(start), 0)) + end)
 }
 
 fn Play.make(edit self, move: Move) {
@@ -54,6 +55,7 @@ fn Play.make(edit self, move: Move) {
     :banter(person) => @sing("{person.called}, herring")
     :praise(person) => @sing("{person.called} is kind")
     :insult(person) => @sing("{person.called} is a hag")
+    :ask(asked, about) => @sing("{asked.called}, and {about.called}", "?")
     :confess => @sing("Aye")
     :deny => @sing("No")
     :miscount => @offer("La" + " la".repeat(@length))
@@ -157,15 +159,22 @@ fn expect_answer(verse: Printed, tease: Printed) {
   if verse.reading.echo is some(word) and not is_bare { expect is_echo_of(word, tease) }
 }
 
+// The woman asked replies at once, and about the right woman.
+fn expect_reply(verse: Printed, question: Printed) {
+  expect verse.singer == question.reading.named[0]
+  expect verse.reading.gist is :mercy | :no_news or teased_in(verse) == question.reading.named[1..]
+}
+
 data Debt { to: Person, tease: Printed }
 
-// A line is sung at once if it has the beats and names nobody who is owed an answer. Otherwise it's
-// refused.
+// A line is sung at once if it has the beats, names nobody who is owed an answer, and isn't a
+// question in place of an answer. Otherwise it's refused.
 fn Play.expect_offers_judged(self, verses: [Printed], at: Int, owed: [Debt]) {
   for index, offer in @offers {
     if offer.at != at { continue }
-    named = by_hand.read(leader, offer.line).named
-    is_fair = by_hand.beats(offer.line) == @length and not owed.any(debt => named.has(debt.to))
+    reading = by_hand.read(leader, offer.line)
+    is_fair = by_hand.beats(offer.line) == @length
+      and not owed.any(debt => reading.named.has(debt.to) or reading.gist is :question)
     is_sung = @offers.get(index + 1)?.at != at and verses.get(at)?.singer == leader
     expect is_sung == is_fair
     if is_sung { expect verses[at].words == offer.line }
@@ -188,7 +197,8 @@ fn Play.expect_rules(self) {
       if verse.singer != leader { expect_answer(verse, debt.tease) }
     } else if verse.singer == leader {
       expect owed.is_empty()
-    } else {
+      if verse.reading.gist is :question { expect_reply(verses[at + 1], verse) }
+    } else if verses[at - 1].reading.gist is not :question {
       expect verse.reading.gist is :tease | :small_talk
     }
 
@@ -242,6 +252,7 @@ test "long games keep the rules to the end" {
     play.make(match rng.below(6) {
       0 => :pass
       1 => :tell_two(tale.about, neighbors[rng.below(5)], tale.deed)
+      2 => :ask(tale.witnesses[0], tale.about)
       else => :take_hint
     })
   }
@@ -334,4 +345,76 @@ test "the introduction and /who say who are friends" {
   friends = "Morag and Effie are friends, and so are Kirsty and Una. Ishbel keeps to herself."
   expect play.game.introduction().lines().has(friends)
   expect play.game.respond("/who")[0].lines().has(friends)
+}
+
+// Returns a game that has had its opening line, and then these.
+fn after(seed: u32, lines: [Str]) -> Play {
+  var play = Play { game: Game(seed), length: 7 }
+  for line in [refrain, "Thump the cloth and pass it on"] { play.enter(line) }
+  for line in lines { play.enter(line) }
+  play
+}
+
+fn Play.session(self) -> Session {
+  :singing(waulking) = @game.stage else panic("the song isn't being sung")
+  waulking
+}
+
+fn Play.has_printed(self, text: Str) -> Bool { @printed.any(line => line.contains(text)) }
+
+fn Play.tales_told(self) -> List<(Person, List<Person>, List<Deed>)> {
+  @verses().map(verse => (verse.singer, teased_in(verse), verse.reading.deeds))
+}
+
+test "a question draws out a tale that the leader never saw" {
+  play = after(7, ["Morag, what did Effie do?"])
+  expect play.tales_told()[2] == (:morag, [:effie], [:boat]) and play.verses()[3].singer == :effie
+  expect play.has_printed("(Effie can hardly sing for laughing.)")
+  expect play.session().song.verses[1].teases == []
+}
+
+test "a woman who saw nothing has nothing to tell" {
+  play = after(7, ["Ishbel, what of Kirsty, then?"])
+  expect play.verses()[2..].map(verse => (verse.singer, verse.reading.gist))
+    == [(:ishbel, :no_news)]
+  expect play.session().work_done() == 3
+  expect play.has_printed("Ishbel willing") and not play.has_printed("Wanting a rest")
+}
+
+test "a friend who is asked passes over the sore tale" {
+  expect after(4, ["Kirsty, what of Una, then?"]).verses()[2].reading.gist == :no_news
+  expect after(7, ["Kirsty, what of Una, then?"]).tales_told()[2] == (:kirsty, [:una], [:tea])
+}
+
+test "a woman who wants a rest is left be" {
+  play = after(7, ["Effie talks to all her hens", "Morag, what did Effie do?"])
+  expect play.verses().last_items(2).map(verse => (verse.singer, verse.reading.gist))
+    == [(leader, :question), (:morag, :mercy)]
+}
+
+test "a line with no question mark, or with a tale in it, teases both women" {
+  play = after(7, [each("Morag, what of Una, then", "Morag, does Una still snore?")])
+  expect play.session().song.verses[1].teases.map(gossip => gossip.about) == [:morag, :una]
+}
+
+test "a question is refused while the leader owes an answer, and nothing changes" {
+  var refusals = 0
+  for seed in 0..10 {
+    var play = after(u32(seed), [])
+    while not play.is_over() and play.session().song.waiting.is_empty() { play.make(:take_hint) }
+    if play.is_over() { continue }
+    before = play.game.respond("/who")
+    expect play.game.respond("Morag, what of Una, then?") == ["Every eye is on you. Answer first."]
+    expect play.game.respond("/who") == before
+    refusals += 1
+  }
+
+  expect refusals > 0
+}
+
+test "a question may open the song" {
+  var play = Play { game: Game(7), length: 5 }
+  for line in [refrain, "Morag, and Una?"] { play.enter(line) }
+  expect play.session().song.beats == 5
+  expect play.printed.has("  Morag   Una burnt the bread")
 }

@@ -1,12 +1,12 @@
 // Works out what the table makes of a line in the player's own words.
 import ./deeds { Deed }
 import ./remarks { Remark }
-import ./song { Gossip, teases_each_once }
+import ./song { Gossip, Question, teases_each_once }
 import ./village { Person, leader }
 import ./vocabulary
 import ./wording { Phrase }
 
-pub data Heard { teases: List<Gossip> = [], praised: List<Person> = [] }
+pub data Heard { teases: List<Gossip> = [], praised: List<Person> = [], question: Question? = none }
 
 type Tone = cruel(Text) | tale(Deed, Text) | kind
 
@@ -17,10 +17,23 @@ pub fn hear(line: Str) -> Heard {
     gossip.about != leader and not result.praised.has(gossip.about)
   }
 
-  // Nobody who is named is passed over, and nobody else is drawn in.
-  claim every person: Person {
-    named(line).has(person)
-      == (result.praised.has(person) or any gossip in result.teases { gossip.about == person })
+  // A question asks one neighbor about another, names no third, and teases and praises nobody.
+  claim if result.question is some(question) {
+    named(line) == [question.asked, question.about]
+      and question.asked != question.about
+      and question.asked != leader
+      and question.about != leader
+      and line.ends_with("?")
+      and result.teases.is_empty()
+      and result.praised.is_empty()
+  }
+
+  // In any other line, nobody who is named is passed over, and nobody else is drawn in.
+  claim if result.question is none {
+    every person: Person {
+      named(line).has(person)
+        == (result.praised.has(person) or any gossip in result.teases { gossip.about == person })
+    }
   }
 
   var heard = Heard {}
@@ -48,7 +61,20 @@ pub fn hear(line: Str) -> Heard {
     }
   }
 
+  if people is [asked, about] and is_put_to(asked, line) and heard.is_banter() {
+    return Heard { question: Question { asked, about } }
+  }
+
   heard
+}
+
+// Whether the line begins with her name and a comma, and ends with a question mark.
+fn is_put_to(person: Person, line: Str) -> Bool {
+  line.ends_with("?") and line.cut(',') is (front, some(_)) and wording.is_just_name(front, person)
+}
+
+fn Heard.is_banter(self) -> Bool {
+  @praised.is_empty() and @teases.all(gossip => gossip.deed is none and not gossip.is_cruel)
 }
 
 pub type Plea = confession | denial

@@ -61,12 +61,16 @@ test "a tale in the neighbors' own words is understood" {
   }
 }
 
-test "everyone who is named is teased or praised, just once" (names: List<Person>, filler: Text) {
+test "everyone who is named is teased, praised or in a question, just once" (
+  names: List<Person>,
+  filler: Text,
+) {
   line = names.map(person => "{person.called} {filler}").join(" ")
   heard = hear(line)
   for neighbor in neighbors {
     times = heard.teases.count(gossip => gossip.about == neighbor)
       + heard.praised.count(person => person == neighbor)
+      + [heard.question?.asked, heard.question?.about].count(person => person == neighbor)
     expect times == if named(line).has(neighbor) { 1 } else { 0 }
     if names.has(neighbor) { expect times == 1 }
   }
@@ -184,3 +188,39 @@ test "a yes or a no that's about a neighbor makes no difference to the leader's 
 expect plea("Kirsty, that's a lie") == :denial
 expect plea("Kirsty I confess") == :confession
 expect plea("Mairi never did") == :denial
+
+test "a question asks one neighbor about another, and teases nobody" {
+  line = each(
+    "Ishbel, what did Una do?",
+    "Ishbel,Una?",
+    "ISH-BÈL, what of U-na's week?",
+    "Ishb'l, did Una see Mairi?",
+    "Ishbel, Ishbel, is Una no fool?",
+  )
+  expect hear(line) == Heard { question: Question { asked: :ishbel, about: :una } }
+}
+
+test "a line that misses any mark of a question isn't one" {
+  line = each(
+    "Morag, what of Una, then",
+    "Morag, what of Una? Eh",
+    "Morag, what of Una?!",
+    "Morag what of Una?",
+    "Morag what of Una, then?",
+    "Morag! what of Una, then?",
+    "Oh Morag, what of Una?",
+    "O'Morag, what of Una?",
+    "Morag's, and Una's?",
+    "Morag Una, well?",
+    "Mairi, what of Morag and Una?",
+    "Morag, what of Morag?",
+    "Morag, what of Mairi?",
+    "Morag, what of Una and Effie?",
+    "Morag, does Una still snore?",
+    "Morag, you snore, and what of Una?",
+    "Morag, is Una kind?",
+    "Morag, is Una a hag?",
+  )
+  heard = hear(line)
+  expect heard.question is none and heard.teases.size + heard.praised.size == named(line).size
+}

@@ -5,7 +5,7 @@ import ./compose
 import ./listen { Heard }
 import ./mood { Feeling, Mood }
 import ./singers
-import ./song { Gossip, Meaning, Song, Tease, Verse }
+import ./song { Gossip, Meaning, Question, Song, Tease, Verse }
 import ./village { Person, Village, leader, neighbors }
 
 // A verse does one unit of work on the cloth, and so does a laugh.
@@ -78,13 +78,15 @@ pub spec fn is_refrain(line: Str) -> Bool {
 
 pub spec fn is_opening(line: Str) -> Bool { beats.is_countable(line) and beats.count(line) >= 5 }
 
-// A later line has the song's beats, and leaves out anyone who is still to answer.
+// A later line has the song's beats, and leaves out anyone who is still to answer. A question has
+// to wait until the leader has given her own answer.
 pub spec fn Session.accepts(self, line: Str) -> Bool {
   heard = listen.hear(line)
   beats.is_countable(line)
     and beats.count(line) == @song.beats
     and (every gossip in heard.teases { not @song.is_waiting(gossip.about) })
     and (every person in heard.praised { not @song.is_waiting(person) })
+    and (heard.question is none or not @song.is_waiting(leader))
 }
 
 // The leader sang this verse, in just these words, and it teases those whom the table heard it
@@ -126,7 +128,7 @@ pub fn Session.open(village: Village, refrain: Str, line: Str, rng: random.Rng) 
 }
 
 fn leaders_verse(line: Str, heard: Heard) -> Verse {
-  Verse { singer: leader, words: line, teases: heard.teases }
+  Verse { singer: leader, words: line, teases: heard.teases, question: heard.question }
 }
 
 // Sings a line of the player's, and all that follows until it's her turn again. If she has been
@@ -141,6 +143,7 @@ pub fn Session.lead(edit self, line: Str) {
     <= 1
       + listen.hear(line).teases.size
       + listen.hear(line).praised.size
+      + (if listen.hear(line).question is none { 0 } else { 2 })
       + (old @song).waiting.size
       + 4
 
@@ -149,9 +152,10 @@ pub fn Session.lead(edit self, line: Str) {
   claim if succeeds { @has_line_at((old @song).verses.size, line) }
   claim if fails { identical(self, old self) }
 
+  heard = listen.hear(line)
+  if heard.question is not none and @song.is_waiting(leader) { fail Refusal.must_answer }
   if not beats.is_countable(line) { fail Refusal.uncountable }
   if beats.count(line) != @song.beats { fail Refusal.off_beat(@song.beats) }
-  heard = listen.hear(line)
   named = heard.teases.map(gossip => gossip.about) + heard.praised
   if named.first_where(person => @song.is_waiting(person)) is some(person) {
     fail Refusal.owed_answer(person)
@@ -213,8 +217,13 @@ fn Session.weigh_plea(edit self, plea: listen.Plea, witness: Person) {
 
 fn Session.follow(edit self, heard: Heard) {
   proved require every person in heard.praised { not @song.is_waiting(person) }
+  proved require if heard.question is some(question) {
+    question.asked != question.about and heard.praised.is_empty() and @song.waiting.is_empty()
+  }
+
   claim @is_leaders_turn()
-  claim @song.verses.size <= (old self).longest() + heard.praised.size
+  claim @song.verses.size
+    <= (old self).longest() + heard.praised.size + (if heard.question is none { 0 } else { 2 })
 
   for at, person in heard.praised {
     invariant @longest() == (old self).longest() + at
@@ -225,7 +234,21 @@ fn Session.follow(edit self, heard: Heard) {
     @events.push(:felt(person, feeling))
   }
 
+  if heard.question is some(question) { @reply(question) }
   @hear_answers()
+}
+
+fn Session.reply(edit self, question: Question) {
+  proved require question.asked != question.about and @song.waiting.is_empty()
+  claim @longest() <= (old self).longest() + 2
+
+  meaning: Meaning = if @fair_game().has(question.about) {
+    singers.reply(@song, question.asked, question.about, edit @rng)
+  } else {
+    :leave_be
+  }
+
+  @sing(question.asked, meaning)
 }
 
 // Stops early if the leader is the next to answer.

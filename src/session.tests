@@ -75,7 +75,7 @@ fn leader_teased() -> Session {
   for seed in 0..20 {
     var session = Session.open(village, "Hi ro", "Morag is so kind", random.new(seed))
     session.lead("Effie is so kind")
-    session.lead("Kirsty, Una, well?")
+    session.lead("Kirsty, Una, well!")
     if session.song.waiting.map(tease => tease.gossip.about) == [leader] { return session }
   }
 
@@ -212,9 +212,9 @@ test "each round has up to two diversions and challenges of its own" {
   var counts = Set<(Int, Int)>()
   for seed in 0..40 {
     var rng = random.new(seed)
-    var session = Session.open(Village.invent(edit rng), "Hi ro", "Kirsty, Una, well?", rng)
+    var session = Session.open(Village.invent(edit rng), "Hi ro", "Kirsty, Una, well!", rng)
     first = session.neighbors_teases()
-    session.lead("Morag, Kirsty, now?")
+    session.lead("Morag, Kirsty, now!")
     counts.add((first, session.neighbors_teases() - first))
   }
 
@@ -268,3 +268,62 @@ expect first_feeling(:una, "Morag is kind and Una has big feet") == :amused
 expect first_feeling(:morag, "Bonnie Morag, ugly Una") == :warmed
 expect first_feeling(:morag, "Mairi is a fool, Morag is kind") == :warmed
 expect first_feeling(:una, "Morag snores, Una is kind, Morag is a hag") == :warmed
+
+test "a reply is one verse, which counts as joining in and changes nobody's mood" {
+  var session = opened("Thump the cloth along")
+  session.lead("Morag, and Una?")
+  expect session.singers() == [leader, leader, :morag]
+  expect session.wills() == [6, 6, 6, 6, 6]  // Left out, Morag would be restless by now.
+  expect not session.moods.any(mood => mood.wants_rest(session.round))
+}
+
+test "the woman asked leaves another be just when she's flagging or wants a rest" {
+  village = Village {
+    tales: [Tale { about: :effie, deed: :goat, is_sore: false, witnesses: [:una] }],
+  }
+
+  (change, was_teased) = each((-2, false), (-3, false), (0, true))
+  var session = Session.open(village, "Hi ro", "Thump the cloth along", random.new(1))
+  session.moods[seat(:effie)].shift(change)
+  if was_teased { _ = session.moods[seat(:effie)].take_tease(:banter, 1) }
+  session.lead("Una, and Effie?")
+  expect session.song.verses[2].meaning
+    == if change == -2 { Meaning.tell(:effie, :goat) } else { Meaning.leave_be }
+}
+
+test "a reply leaves room for the round's two diversions and challenges" {
+  var most = 0
+  for seed in 0..40 {
+    var rng = random.new(seed)
+    session = Session.open(Village.invent(edit rng), "Hi ro", "Morag, and Kirsty?", rng)
+    most = max(most, session.neighbors_teases())
+  }
+
+  expect most == 3
+}
+
+test "a woman who keeps her friend's secret sounds just like one who never saw it" (seed: u32) {
+  secret = Tale { about: :effie, deed: :cake, is_sore: true, witnesses: [] }
+  heard = [secret, Tale { ..secret, witnesses: [:morag] }].map(tale => {
+    var session =
+      Session.open(Village { tales: [tale] }, "Hi ro", "Morag, and Effie?", random.new(seed))
+    session.pass()
+    session.lead("Morag, herring, O")
+    session.take_events()
+  })
+
+  expect heard[0] == heard[1]
+}
+
+test "a question that finishes the cloth still gets its reply" {
+  var session = opened("Thump the cloth along")
+  session.laughs = 58
+  session.lead("Morag, and Una?")
+  expect session.singers() == [leader, leader, :morag] and session.outcome() == :done
+}
+
+test "the leader who owes an answer can't ask, in any number of beats" {
+  var session = leader_teased()
+  line = each("Morag, and Una?", "Morag, what of Una, then?")
+  expect session.lead(line) fails Refusal.must_answer
+}

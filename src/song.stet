@@ -7,6 +7,9 @@ import ./village { Person, Village, leader }
 // is the one that an answer can throw back.
 pub data Gossip { about: Person, deed: Deed?, word: Text?, is_cruel: Bool = false }
 
+// The leader asks one neighbor about another.
+pub data Question { asked: Person, about: Person }
+
 pub type Manner = playful | eyewitness
 
 // What a neighbor can mean by a verse. Only the meanings that hold a Deed put one into words. The
@@ -35,6 +38,7 @@ pub data Verse {
   teases: List<Gossip> = [],  // Each woman in here is owed an answering verse.
   mentions: Gossip? = none,   // What the singer says about herself, to own it or to deny it.
   manner: Manner = :playful,
+  question: Question? = none,
 }
 
 // Gossip in the neighbors' own words for a deed.

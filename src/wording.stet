@@ -15,6 +15,12 @@ pub fn phrases(line: Str) -> List<Phrase> {
   unicode.split_where(dashed, c => pauses.chars.any(pause => pause == c)).map(words)
 }
 
+// Whether this is the woman's name and no more, as "Mo-rag" is and "Morag's" isn't.
+pub fn is_just_name(text: Str, person: Person) -> Bool {
+  letters = beats.without_accents(beats.words(text).join("")).replace("'", "")
+  letters.size <= person.name.size and phrases(text) is [[word]] and word == person.name
+}
+
 fn words(line: Str) -> Phrase {
   unicode.split_where(line, c => not (beats.is_in_word(c) or is_hyphen(c))).flat_map(unhyphenated)
 }
