@@ -150,6 +150,11 @@ pub fn read(singer: Person, verse: Str) -> Reading {
   Reading { gist, named, deeds, echo }
 }
 
+// Whether a tease says that its singer was there, as a challenge does.
+pub fn is_testimony(verse: Str) -> Bool {
+  has_any(" {words(verse).join(" ")} ", "i was, saw you, fib")
+}
+
 fn has_any(spaced: Str, phrases: Str) -> Bool {
   phrases.split(',').any(phrase => spaced.contains(" {phrase.trim()} "))
 }

@@ -2,7 +2,7 @@
 // verse by hand, and asks the program only who really did and saw what.
 import ./by_hand { Reading }
 import ./deeds { Deed }
-import ./village { Person, leader, neighbors }
+import ./village { Person, Tale, leader, neighbors }
 
 const refrain = "Hì ri, HO ro!"
 
@@ -181,8 +181,54 @@ fn Play.expect_offers_judged(self, verses: [Printed], at: Int, owed: [Debt]) {
   }
 }
 
+// Returns the tales that /who lists under a woman.
+fn Play.listed(self, person: Person) -> List<Text> {
+  var game = copy @game, tales = List<Text>(), is_hers = false
+  for line in game.respond("/who")[0].lines() {
+    if not line.starts_with(" ") {
+      is_hers = line.starts_with(person.called)
+    } else if is_hers {
+      tales.push(line.trim())
+    }
+  }
+
+  tales
+}
+
+// A challenge may have no room for its deed, which is then the one that has just been denied.
+fn is_affirmed_at(verses: [Printed], at: Int, tale: Tale) -> Bool {
+  verse = verses[at]
+  if verse.singer == leader { return false }
+  if (teased_in(verse).first() else verse.singer) != tale.about { return false }
+  if verse.reading.deeds.has(tale.deed) { return true }
+  by_hand.is_testimony(verse.words)
+    and verses[..at].last_where(other => teased_in(other).has(tale.about)) is some(tease)
+    and tease.reading.deeds.has(tale.deed)
+}
+
+// Beside what the leader saw, /who lists just the true tales that she has heard a neighbor affirm.
+fn Play.expect_learned(self, verses: [Printed]) {
+  for person in neighbors {
+    var learned = List<Text>()
+    for tale in @game.village.tales {
+      if tale.about != person or tale.witnesses.has(leader) { continue }
+      for at, verse in verses {
+        if is_affirmed_at(verses, at, tale) {
+          learned.push("{tale.deed.story()} (heard from {verse.singer.called})")
+          break
+        }
+      }
+    }
+
+    listed = @listed(person)
+    expect listed.filter(line => line.contains("heard from")) == learned
+    expect listed.size == 2 + learned.size
+  }
+}
+
 fn Play.expect_rules(self) {
   verses = @verses()
+  if not @is_over() { @expect_learned(verses) }
   var owed = List<Debt>()
   for at, verse in verses {
     @expect_offers_judged(verses, at, owed)
@@ -248,6 +294,7 @@ test "long games keep the rules to the end" {
   seed = each(0..28)
   var play = Play(u32(seed), 5 + seed % 14), rng = random.new(seed)
   while not play.is_over() {
+    play.expect_learned(play.verses())
     tale = rng.choice(play.game.village.tales) else panic("no tales")
     play.make(match rng.below(6) {
       0 => :pass
@@ -371,6 +418,7 @@ test "a question draws out a tale that the leader never saw" {
   expect play.tales_told()[2] == (:morag, [:effie], [:boat]) and play.verses()[3].singer == :effie
   expect play.has_printed("(Effie can hardly sing for laughing.)")
   expect play.session().song.verses[1].teases == []
+  expect play.listed(:effie).has("sank her father's boat and blamed a whale (heard from Morag)")
 }
 
 test "a woman who saw nothing has nothing to tell" {
@@ -382,7 +430,9 @@ test "a woman who saw nothing has nothing to tell" {
 }
 
 test "a friend who is asked passes over the sore tale" {
-  expect after(4, ["Kirsty, what of Una, then?"]).verses()[2].reading.gist == :no_news
+  play = after(4, ["Kirsty, what of Una, then?"])
+  expect play.verses()[2].reading.gist == :no_news
+  expect not play.listed(:una).any(tale => tale.contains("whisky"))
   expect after(7, ["Kirsty, what of Una, then?"]).tales_told()[2] == (:kirsty, [:una], [:tea])
 }
 

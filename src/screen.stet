@@ -5,8 +5,8 @@ import ./compose
 import ./deeds
 import ./mood { Feeling, Will }
 import ./session { Event, Outcome, Refusal, Session, cloth_work }
-import ./song { Song, Verse, gossip_of }
-import ./village { Person, Village, leader, neighbors }
+import ./song { Song, Verse, affirms, gossip_of }
+import ./village { Person, Tale, Village, leader, neighbors }
 
 pub const welcome = """
   SONG AROUND THE CLOTH
@@ -56,24 +56,48 @@ pub fn line_prompt(song: Song) -> Text {
 const friendships =
   "Morag and Effie are friends, and so are Kirsty and Una. Ishbel keeps to herself."
 
-// Introduces each woman, with what the leader has seen her do.
+// Introduces each woman, with what the leader knows that she did.
 pub fn acquaintance(village: Village, song: read Song?) -> Text {
   var lines = List<Text>()
   for person in neighbors + [leader] {
     (who, possessive) = if person == leader { ("you", "your") } else { ("she", "her") }
     lines.push("{person.called} {person.nature}. You know that {who}")
-    for tale in village.tales {
-      if tale.about == person and tale.is_known_to(leader) {
-        story = deeds.reworded(tale.deed.story(), possessive)
-        is_sung = song is some(sung) and sung.times_answered(gossip_of(person, tale.deed)) > 0
-        note = if is_sung { " (sung)" } else if tale.is_sore { " (a sore point)" } else { "" }
-        lines.push("    {story}{note}")
+    for tale in known_tales(village, song) {
+      if tale.about == person {
+        lines.push("    {deeds.reworded(tale.deed.story(), possessive)}{note(tale, song)}")
       }
     }
   }
 
   lines.push(friendships)
   lines.join("\n")
+}
+
+fn known_tales(village: Village, song: read Song?) -> List<Tale> {
+  // They're all true, and are just those that the leader knew or has heard a neighbor affirm.
+  claim every tale in result { village.tales.has(tale) }
+  claim every tale in village.tales {
+    result.has(tale)
+      == (tale.about == leader
+        or tale.witnesses.has(leader)
+        or (song is some(sung) and any verse in sung.verses { affirms(verse, tale) }))
+  }
+
+  village.tales.filter(tale => {
+    tale.is_known_to(leader) or (song is some(sung) and sung.first_teller(tale) is not none)
+  })
+}
+
+fn note(tale: Tale, song: read Song?) -> Text {
+  if song is some(sung) {
+    if not tale.is_known_to(leader) and sung.first_teller(tale) is some(teller) {
+      return " (heard from {teller.called})"
+    }
+
+    if sung.times_answered(gossip_of(tale.about, tale.deed)) > 0 { return " (sung)" }
+  }
+
+  if tale.is_sore { " (a sore point)" } else { "" }
 }
 
 pub fn event(happened: Event, song: Song) -> Text {

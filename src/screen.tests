@@ -1,5 +1,6 @@
 import random
-import ./village { Tale }
+import ./singers
+import ./song { Meaning }
 
 test "the player is shown only what she knows, and which of it has been sung" {
   village = Village {
@@ -17,4 +18,34 @@ test "the player is shown only what she knows, and which of it has been sung" {
     "    sold the hens to buy a Glasgow hat (a sore point)",
     "    sank your father's boat and blamed a whale",
   ]
+}
+
+// The leader guesses at a tale that only Ishbel and Una saw, and these verses follow. Returns the
+// tales that she's then shown.
+fn shown_after(verses: [(Person, Meaning)]) -> List<Text> {
+  village = Village {
+    tales: [Tale { about: :morag, deed: :goat, is_sore: false, witnesses: [:ishbel, :una] }],
+  }
+
+  guess = Verse { singer: leader, words: "Morag rode a goat", teases: [gossip_of(:morag, :goat)] }
+  var song = Song.open(village, "Hi ro", guess), rng = random.new(1)
+  for (singer, meaning) in verses { singers.sing(edit song, singer, meaning, edit rng) }
+  acquaintance(village, song).lines().filter(line => line.starts_with(" ")).map(line => "{line}")
+}
+
+test "a guess that's only denied, brushed off or repeated isn't listed" {
+  goat = gossip_of(:morag, :goat)
+  answer = each(Meaning.deny(goat), :protest(goat), :brush_off(goat), :wave_away(goat))
+  expect shown_after([(:morag, answer), (:una, :repeat(goat)), (:morag, :wave_away(goat))]) == []
+}
+
+test "a tale that's told, vouched for or confessed is listed, as heard from the first who did" {
+  story = "    rode the goat and landed in the burn"
+  denial = Meaning.deny(gossip_of(:morag, :goat))
+  telling = each(Meaning.tell(:morag, :goat), :vouch(:morag, :goat))
+  confession = each(Meaning.confess(:goat), :unburden(:goat))
+  expect shown_after([(:morag, denial), (:una, telling)]) == ["{story} (heard from Una)"]
+  expect shown_after([(:morag, denial), (:una, telling), (:morag, confession), (:ishbel, telling)])
+    == ["{story} (heard from Una)"]
+  expect shown_after([(:morag, confession), (:una, telling)]) == ["{story} (heard from Morag)"]
 }

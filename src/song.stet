@@ -1,7 +1,7 @@
 // The song so far, and the rules that every verse of it keeps.
 import ./beats
 import ./deeds { Deed }
-import ./village { Person, Village, leader }
+import ./village { Person, Tale, Village, leader }
 
 // What a verse says about someone. It has no deed if it's banter that matches none, and its word
 // is the one that an answer can throw back.
@@ -251,6 +251,36 @@ pub fn Song.times_answered(self, gossip: Gossip) -> Int {
       and own.deed == gossip.deed
       and (own.deed is not none or own.word == gossip.word)
   })
+}
+
+// Returns the first neighbor who told this tale, vouched for it or confessed it.
+pub fn Song.first_teller(self, tale: Tale) -> Person? {
+  claim (result is none) == every verse in @verses { not affirms(verse, tale) }
+  claim if result is some(teller) {
+    any at, verse in @verses {
+      verse.singer == teller
+        and affirms(verse, tale)
+        and every earlier in 0..at { not affirms(@verses[earlier], tale) }
+    }
+  }
+
+  first = try @verses.first_where(verse => match verse.meaning {
+    some(:tell(about, deed) | :vouch(about, deed)) => about == tale.about and deed == tale.deed
+    some(:confess(deed) | :volunteer(deed) | :unburden(deed)) =>
+      verse.singer == tale.about and deed == tale.deed
+    else => false
+  })
+
+  first.singer
+}
+
+// The verse gives this tale as the truth, which a guess, a denial or hearsay doesn't.
+pub spec fn affirms(verse: Verse, tale: Tale) -> Bool {
+  verse.meaning == :tell(tale.about, tale.deed)
+    or verse.meaning == :vouch(tale.about, tale.deed)
+    or (verse.singer == tale.about
+      and verse.meaning is some(:confess(deed) | :volunteer(deed) | :unburden(deed))
+      and deed == tale.deed)
 }
 
 pub fn Song.lyrics(self) -> Text { @verses.map(verse => verse.words).join("\n") }
