@@ -11,6 +11,7 @@ type Move =
   | tell_two(Person, Person, Deed)
   | banter(Person)
   | praise(Person)
+  | praise_two(Person, Person)
   | insult(Person)
   | ask(Person, Person)
   | confess
@@ -54,6 +55,7 @@ fn Play.make(edit self, move: Move) {
     :tell_two(first, second, deed) => @sing("{first.called} {second.called} {deed.topic}")
     :banter(person) => @sing("{person.called}, herring")
     :praise(person) => @sing("{person.called} is kind")
+    :praise_two(first, second) => @sing("Bonnie {first.called} {second.called}")
     :insult(person) => @sing("{person.called} is a hag")
     :ask(asked, about) => @sing("{asked.called}, and {about.called}", "?")
     :confess => @sing("Aye")
@@ -226,8 +228,39 @@ fn Play.expect_learned(self, verses: [Printed]) {
   }
 }
 
+// Works out the grudges from the verses and the stings, and expects each status to list just those.
+fn Play.expect_grudges(self, verses: [Printed]) {
+  var grudges = List<(Person, Person)>(), sung = 0
+  for at, line in @printed {
+    if line.starts_with("  All ") {
+      praise = verses[sung].reading
+      sung += 1
+      if praise.gist is :praise {
+        grudges.retain(
+          ((bearer, teller)) => not (praise.named.has(bearer) and praise.named.has(teller))
+        )
+      }
+    } else if line.ends_with("reddens: that was a sore point.)") {
+      bearer = verses[sung - 1].singer
+      tease =
+        verses[..sung].last_where(verse => teased_in(verse).has(bearer)) else panic("no tease")
+      if tease.singer != leader { grudges.push((bearer, tease.singer)) }
+      expect (@printed[at + 1].trim()
+          == "({bearer.called} bears {tease.singer.called} a grudge for that.)")
+        == (tease.singer != leader)
+    } else if line.starts_with("Cloth [") {
+      listed = grudges.map(((bearer, teller)) => "{bearer.called} against {teller.called}")
+      shown = @printed[at..].first_items(3).filter(status => status.starts_with("Grudges"))
+      expect shown == if listed.is_empty() { [] } else { ["Grudges: {listed.join(", ")}"] }
+    }
+  }
+
+  expect @has_printed("aren't speaking") == (@is_won() and not grudges.is_empty())
+}
+
 fn Play.expect_rules(self) {
   verses = @verses()
+  @expect_grudges(verses)
   if not @is_over() { @expect_learned(verses) }
   var owed = List<Debt>()
   for at, verse in verses {
@@ -467,4 +500,19 @@ test "a question may open the song" {
   for line in [refrain, "Morag, and Una?"] { play.enter(line) }
   expect play.session().song.beats == 5
   expect play.printed.has("  Morag   Una burnt the bread")
+}
+
+test "a tale that stings starts a grudge, which praise of both women ends" {
+  var play = after(7, ["Morag, what of Una, then?"])
+  expect play.tales_told()[2] == (:morag, [:una], [:bannock])
+  expect play.printed.any(line => line.starts_with("Grudges: Una against Morag"))
+
+  is_peace = each(true, false)
+  play.printed = []
+  play.enter(if is_peace { "Morag and Una are kind" } else { "Una has a heart of gold" })
+  expect play.has_printed("Una against Morag") != is_peace
+  expect play.has_printed("(Una lets go of her grudge against Morag.)") == is_peace
+  if is_peace {
+    expect play.verses().map(verse => verse.singer) == [leader, :morag, :una]
+  }
 }

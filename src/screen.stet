@@ -4,7 +4,7 @@ import ./beats
 import ./compose
 import ./deeds
 import ./mood { Feeling, Will }
-import ./session { Event, Outcome, Refusal, Session, cloth_work }
+import ./session { Event, Grudge, Outcome, Refusal, Session, cloth_work }
 import ./song { Song, Verse, affirms, gossip_of }
 import ./village { Person, Tale, Village, leader, neighbors }
 
@@ -107,6 +107,10 @@ pub fn event(happened: Event, song: Song) -> Text {
     :leaderless => aside("Passing again? They wonder who is leading this song")
     :owned_up => aside("The table roars, and likes you the better for it")
     :disbelieved(person) => aside("{person.called} saw it with her own eyes, and sniffs")
+    :begrudged(grudge) =>
+      aside("{grudge.bearer.called} bears {grudge.against.called} a grudge for that")
+    :forgave(grudge) =>
+      aside("{grudge.bearer.called} lets go of her grudge against {grudge.against.called}")
     :sung_before => aside("They've had that verse already, and every hand slackens")
     :restless(people) => aside("Left out, and eyeing the door: {names(people)}")
   }
@@ -154,7 +158,10 @@ pub fn status(session: Session) -> Text {
     gauge.add("  Wanting a rest: {names(resting)}")
   }
 
-  "{gauge}\n{moods.join(", ")}"
+  var lines: List<Text> = [gauge, moods.join(", ")]
+  grudges = session.grudges.map(grudge => "{grudge.bearer.called} against {grudge.against.called}")
+  if not grudges.is_empty() { lines.push("Grudges: {grudges.join(", ")}") }
+  lines.join("\n")
 }
 
 pub fn refusal(reason: Refusal, line: Str) -> Text {
@@ -191,7 +198,25 @@ pub fn ending(outcome: Outcome, session: Session) -> Text {
   }
 }
 
+// Names each pair once, even if each of them bears the other a grudge.
+fn estranged(grudges: [Grudge]) -> List<Text> {
+  var pairs = List<Text>()
+  for at, grudge in grudges {
+    if not grudges[..at].has(Grudge { bearer: grudge.against, against: grudge.bearer }) {
+      pairs.push("{grudge.bearer.called} and {grudge.against.called}")
+    }
+  }
+
+  pairs
+}
+
 fn parting(session: Session) -> Text {
+  pairs = estranged(session.grudges)
+  if pairs is [first, ..] {
+    rest = pairs[1..].map(pair => ", nor are {pair}").join("")
+    return "You clap it and roll it, but {first} aren't speaking{rest}."
+  }
+
   if session.moods.all(mood => mood.is_merry()) {
     return "Nobody will go home. They'll be singing this one in Ardvannay for years."
   }

@@ -49,3 +49,12 @@ test "a tale that's told, vouched for or confessed is listed, as heard from the 
     == ["{story} (heard from Una)"]
   expect shown_after([(:morag, confession), (:una, telling)]) == ["{story} (heard from Morag)"]
 }
+
+test "a pair who each bear the other a grudge are named once" {
+  grudges = [
+    Grudge { bearer: :una, against: :morag },
+    Grudge { bearer: :effie, against: :una },
+    Grudge { bearer: :morag, against: :una },
+  ]
+  expect estranged(grudges) == ["Una and Morag", "Effie and Una"]
+}

@@ -30,6 +30,9 @@ pub type Refusal =
   | silent_refrain
   | named_in_refrain(Person)
 
+// The bearer was stung by the other woman's telling.
+pub data Grudge { bearer: Person, against: Person }
+
 pub type Event =
   | sang(Verse)
   | felt(Person, Feeling)
@@ -38,6 +41,8 @@ pub type Event =
   | leaderless
   | owned_up
   | disbelieved(Person)
+  | begrudged(Grudge)
+  | forgave(Grudge)
 
 pub type Outcome = done | walked_out(Person)
 
@@ -45,6 +50,7 @@ pub type Session {
   pub readonly song: Song,
   pub readonly moods: List<Mood>,
   pub readonly round: Int = 1,
+  pub readonly grudges: List<Grudge> = [],  // oldest first
   laughs: Int = 0,
   diversions: Int = 0,  // in this round
   leader_last_teased: Int = 0,
@@ -56,6 +62,8 @@ pub type Session {
   claim 0 <= @diversions <= max_diversions
   // Each of the five neighbors has a mood, so none can be overlooked when the song is judged.
   claim @moods.size == 5 and every at, mood in @moods { mood.person == neighbors[at] }
+  // The leader's teases start no grudge.
+  claim every grudge in @grudges { grudge.against != leader }
   claim every method { @song.continues(old @song) }
 
 // The verses that are sure to come, and the two that each further diversion or challenge would add.
@@ -147,6 +155,11 @@ pub fn Session.lead(edit self, line: Str) {
       + (old @song).waiting.size
       + 4
 
+  // Only praise of both women ends a grudge.
+  claim every grudge in old @grudges {
+    @grudges.has(grudge) or grudge.is_mended_by(listen.hear(line).praised)
+  }
+
   // A line that keeps the rules is sung, and any other costs nothing.
   claim succeeds == (old self).accepts(line)
   claim if succeeds { @has_line_at((old @song).verses.size, line) }
@@ -183,6 +196,7 @@ pub fn Session.lead(edit self, line: Str) {
 // Hands this round's lead to a neighbor. They take it in turn, sunwise.
 pub fn Session.pass(edit self) {
   claim fails == not (old @song).waiting.is_empty()
+  claim (old @grudges).is_prefix_of(@grudges)
   claim if succeeds { @is_leaders_turn() }
   claim if fails { identical(self, old self) }
 
@@ -234,8 +248,21 @@ fn Session.follow(edit self, heard: Heard) {
     @events.push(:felt(person, feeling))
   }
 
+  @make_peace(heard.praised)
   if heard.question is some(question) { @reply(question) }
   @hear_answers()
+}
+
+fn Session.make_peace(edit self, praised: [Person]) {
+  for grudge in @grudges {
+    if grudge.is_mended_by(praised) { @events.push(:forgave(grudge)) }
+  }
+
+  @grudges.retain(grudge => not grudge.is_mended_by(praised))
+}
+
+fn Grudge.is_mended_by(self, praised: [Person]) -> Bool {
+  praised.has(@bearer) and praised.has(@against)
 }
 
 fn Session.reply(edit self, question: Question) {
@@ -283,23 +310,30 @@ fn Session.answer(edit self, tease: Tease) {
   if feeling.raises_laugh { @laughs += 1 }
   if feeling is :unburdened { @shift_all(1) }
 
+  var asides: List<Event> = [:felt(singer, feeling)]
+  if feeling is :stung and tease.by != leader {
+    grudge = Grudge { bearer: singer, against: tease.by }
+    @grudges.push_unique(grudge)
+    asides.push(:begrudged(grudge))
+  }
+
   if @diversion(singer, feeling) is some(meaning) {
-    @divert(tease.gossip, feeling, meaning)
+    @divert(tease.gossip, asides, meaning)
   } else {
     answer = singers.answer(@song, tease.gossip, feeling, edit @rng)
     @sing(singer, answer)
-    @events.push(:felt(singer, feeling))
+    @events.extend(asides)
     if feeling is :tickled and answer is :deny(gossip) { @challenge(gossip) }
   }
 }
 
 // A diversion takes two verses: one to brush off the gossip, and one to tease someone else.
-fn Session.divert(edit self, gossip: Gossip, feeling: Feeling, tease: Meaning) {
+fn Session.divert(edit self, gossip: Gossip, asides: [Event], tease: Meaning) {
   proved require @song.due()?.gossip == gossip and singers.may_tease(gossip.about, tease, @song)
   proved require @diversions < max_diversions
 
   @sing(gossip.about, :brush_off(gossip))
-  @events.push(:felt(gossip.about, feeling))
+  @events.extend(asides)
   @sing(gossip.about, tease)
   @diversions += 1
 }

@@ -1,3 +1,4 @@
+import ./screen
 import ./village { Tale }
 
 // Nobody here knows anything of anyone else, so at first there's nothing to divert with.
@@ -326,4 +327,61 @@ test "the leader who owes an answer can't ask, in any number of beats" {
   var session = leader_teased()
   line = each("Morag, and Una?", "Morag, what of Una, then?")
   expect session.lead(line) fails Refusal.must_answer
+}
+
+const una_against_morag = Grudge { bearer: :una, against: :morag }
+const unas_bannock = Tale { about: :una, deed: :bannock, is_sore: true, witnesses: [:morag] }
+
+fn opened_among(tales: List<Tale>, seed: u32 = 1) -> Session {
+  Session.open(Village { tales }, "Hi ro", "Thump the cloth and pass it on", random.new(seed))
+}
+
+test "a neighbor's telling that stings starts a grudge, asked for or not" (seed: u32) {
+  var session = opened_among([unas_bannock], seed)
+  if each(true, false) { session.lead("Morag, what of Una, then?") } else { session.pass() }
+  expect session.grudges == [una_against_morag]
+  expect session.take_events().last_items(2) == [:felt(:una, :stung), :begrudged(una_against_morag)]
+}
+
+test "the leader's tease starts no grudge, and nor does a sore tale of a merry woman" {
+  var stung = opened_among([unas_bannock]), merry = opened_among([unas_bannock])
+  stung.lead("Una burnt her bannocks black")
+  merry.moods[seat(:una)].shift(2)
+  merry.lead("Morag, what of Una, then?")
+  expect stung.take_events().has(:felt(:una, :stung)) and stung.grudges == []
+  expect merry.take_events().has(:felt(:una, :unburdened)) and merry.grudges == []
+}
+
+test "praise of both ends their grudges both ways and no other, even if they're sated" {
+  var session = opened_among([])
+  if each(true, false) { session.lead("Una and Morag are dear") }
+  morag_against_una = Grudge { bearer: :morag, against: :una }
+  other = Grudge { bearer: :effie, against: :una }
+  session.grudges = [una_against_morag, other, morag_against_una]
+  session.lead("Morag and Una are kind")
+  expect session.grudges == [other]
+  expect session.take_events().filter(event => event is :forgave(_))
+    == [:forgave(una_against_morag), :forgave(morag_against_una)]
+}
+
+test "a grudge outlasts praise of each woman alone, a tease of both, and a pass" {
+  var session = opened_among([])
+  session.grudges = [una_against_morag]
+  session.lead("Una has a heart of gold")
+  session.lead("Morag has a heart of gold")
+  session.lead("Una snores, Morag is kind")
+  session.lead("Morag and Una ride goats")
+  session.pass()
+  expect session.grudges == [una_against_morag]
+}
+
+test "the song can be won with grudges standing, and the closing words say whose" {
+  var session = opened_among([])
+  session.grudges = [una_against_morag, Grudge { bearer: :effie, against: :una }]
+  session.laughs = cloth_work
+  session.shift_all(each(-3, 0, 4))
+  expect session.outcome() == :done
+  expect screen.status(session).lines()[2..] == ["Grudges: Una against Morag, Effie against Una"]
+  expect screen.ending(:done, session).lines()[1..]
+    == ["You clap it and roll it, but Una and Morag aren't speaking, nor are Effie and Una."]
 }
