@@ -8,7 +8,7 @@ import ./singers
 import ./song { Gossip, Meaning, Question, Song, Tease, Verse }
 import ./village { Person, Village, leader, neighbors }
 
-// A verse does one unit of work on the cloth, and so does a laugh.
+// A verse does one unit of work on the cloth, and so does the laugh of a woman with no grudge.
 pub const cloth_work = 60
 
 // After this many diversions and challenges, the song comes back to the leader.
@@ -204,7 +204,7 @@ pub fn Session.pass(edit self) {
 
   singer = neighbors[@passes % neighbors.size]
   @passes += 1
-  @sing(singer, singers.tease(@song, singer, @fair_game(), false, edit @rng) else :work)
+  @sing(singer, @choose_tease(singer, false) else :work)
   if @last_passed is some(round) and @round - round <= rounds_between_passes {
     @events.push(:leaderless)
     @shift_all(-1)
@@ -270,7 +270,8 @@ fn Session.reply(edit self, question: Question) {
   claim @longest() <= (old self).longest() + 2
 
   meaning: Meaning = if @fair_game().has(question.about) {
-    singers.reply(@song, question.asked, question.about, edit @rng)
+    has_grudge = @grudges.has(Grudge { bearer: question.asked, against: question.about })
+    singers.reply(@song, question.asked, question.about, has_grudge, edit @rng)
   } else {
     :leave_be
   }
@@ -307,7 +308,7 @@ fn Session.answer(edit self, tease: Tease) {
 
   singer = tease.gossip.about
   feeling = @moods[seat(singer)].take_tease(singers.barb(@song, tease), @round)
-  if feeling.raises_laugh { @laughs += 1 }
+  if feeling.raises_laugh and not @grudges.any(grudge => grudge.bearer == singer) { @laughs += 1 }
   if feeling is :unburdened { @shift_all(1) }
 
   var asides: List<Event> = [:felt(singer, feeling)]
@@ -360,7 +361,18 @@ fn Session.diversion(edit self, singer: Person, feeling: Feeling) -> Meaning? {
     return none
   }
 
-  singers.tease(@song, singer, @fair_game(), feeling is :stung, edit @rng)
+  @choose_tease(singer, feeling is :stung)
+}
+
+// She goes for a woman against whom she bears a grudge, if she has any tease of her.
+fn Session.choose_tease(edit self, singer: Person, is_hurt: Bool) -> Meaning? {
+  claim identical(self, Session { ..old self, rng: @rng })
+  claim if result is some(meaning) { singers.may_tease(singer, meaning, @song) }
+
+  targets = @fair_game()
+  resented = targets.filter(against => @grudges.has(Grudge { bearer: singer, against }))
+  singers.tease(@song, singer, resented, is_hurt, edit @rng)
+    else singers.tease(@song, singer, targets, is_hurt, edit @rng)
 }
 
 fn Session.has_room_for_more(self) -> Bool {

@@ -191,12 +191,23 @@ pub fn tease(
   choose(seen(song, singer, fair_game, is_hurt) + overheard(song, singer, fair_game), edit rng)
 }
 
-// Chooses what to sing when she's asked about a woman who is fair game.
-pub fn reply(song: Song, singer: Person, about: Person, edit rng: random.Rng) -> Meaning {
+// Chooses what to sing when she's asked about a woman who is fair game. A grudge against that
+// woman puts her sore tale first.
+pub fn reply(
+  song: Song,
+  singer: Person,
+  about: Person,
+  has_grudge: Bool,
+  edit rng: random.Rng,
+) -> Meaning {
   proved require about != singer and song.waiting.is_empty()
   claim may_sing(singer, result, song)
 
   untold = song.village.tales.filter(tale => tale.about == about and can_tell(song, singer, tale))
+  if has_grudge and untold.first_where(tale => tale.is_sore) is some(sore) {
+    return :tell(about, sore.deed)
+  }
+
   if untold.min_by(tale => (tale.is_known_to(leader), tale.is_sore)) is some(best) {
     return :tell(about, best.deed)
   }

@@ -114,7 +114,7 @@ fn replies(tales: List<Tale>) -> List<Meaning> {
   var song = Song.open(Village { tales }, "Hi ro", opening), rng = random.new(1)
   var sung = List<Meaning>()
   loop {
-    meaning = reply(song, :ishbel, :morag, edit rng)
+    meaning = reply(song, :ishbel, :morag, false, edit rng)
     sung.push(meaning)
     sing(edit song, :ishbel, meaning, edit rng)
     due = song.due() else return sung
@@ -140,11 +140,11 @@ test "a reply is the tale that the leader doesn't know, then a harmless one, the
 test "a reply is hearsay only when she has no tale, and then only once" (seed: u32) {
   var song = opened_with(herring), rng = random.new(seed)
   sing(edit song, :morag, :deny(herring), edit rng)
-  expect reply(song, :una, :morag, edit rng) == :tell(:morag, :goat)
-  expect reply(song, :kirsty, :effie, edit rng) == :tell_nothing
-  expect reply(song, :kirsty, :morag, edit rng) == :repeat(herring)
+  expect reply(song, :una, :morag, false, edit rng) == :tell(:morag, :goat)
+  expect reply(song, :kirsty, :effie, false, edit rng) == :tell_nothing
+  expect reply(song, :kirsty, :morag, false, edit rng) == :repeat(herring)
 
   sing(edit song, :kirsty, :repeat(herring), edit rng)
   sing(edit song, :morag, :wave_away(herring), edit rng)
-  expect reply(song, :ishbel, :morag, edit rng) == :tell_nothing
+  expect reply(song, :ishbel, :morag, false, edit rng) == :tell_nothing
 }
