@@ -11,8 +11,8 @@ const dictionary = """
   churn close cloth cock counts cows crabs crowed cups cut cuts danced dark dawn day dear dears deep
   did do does dog don't done drained dram ear eggs else end eyes false far fib find fish five fled
   for found friend friends from get ghost ghosts girl girls give glen go goat goats god goes gold
-  good got grey gulls ha had hag half hand hands hard has hat hats have hay hear heard heart hens
-  her here here's hi hid his ho home hu hush i i'd i'll i've if in is it it's jar joy just keep
+  good got grey gulls ha had hag half hand hands hard has hat hats have hay hear heard heart hearts
+  hens her here here's hi hid his ho home hu hush i i'd i'll i've if in is it it's jar joy just keep
   keeps kind kirk kiss kissed knits know knows la laird laird's land lass last laugh lay lean leave
   leaves left lend let lie life lift like loch long look lost loud love make man may me mind missed
   moon more much my night nine no noon nose not notes now o och of oh old on one our out own pass
@@ -96,7 +96,8 @@ table signs(deed: Deed) -> Str {
   :tea     => "her tea, my tea, your tea, tea leaves, of tea"
 }
 
-const praises = "kind, a dear, joy, gold, kindest, sweetest, finest, bonnie, bravest, fairest"
+const praises =
+  "bless, kind, a dear, joy, gold, kindest, sweetest, finest, bonnie, bravest, fairest"
 
 const denials = """
   not i, not a, not on, not so, never me, never in, wrong girl, was someone else, dreaming, at home,

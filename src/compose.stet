@@ -39,6 +39,21 @@ pub fn praise_drafts(person: Person, line: Drafts) -> Drafts {
     .ornament([", my girls", ", and that's the truth", ", as all the island knows"])
 }
 
+// Kind lines about two women at once, for the leader to borrow. They have no ornaments, which the
+// table could hear as banter about the second woman.
+pub fn peace_drafts(first: Person, second: Person, line: Drafts) -> Drafts {
+  (one, other) = (first.called, second.called)
+  phrases: List<Text> = [
+    "Bless {one}, {other}",
+    "Bless {one} and {other}",
+    "{one} and {other} are kind",
+    "Bonnie {one}, bonnie {other}",
+    "{one} and {other} have hearts of gold",
+    "{one} and {other} are the finest of us all",
+  ]
+  line.then(phrases.map(phrase => phrase[..]))
+}
+
 // Harmless nonsense about someone, for the leader to borrow.
 pub fn banter_drafts(person: Person, line: Drafts) -> Drafts {
   line.ornament(["Oh, ", "Now, ", "They say that ", "Would you credit? "])

@@ -53,6 +53,7 @@ test "every wording in the phrase book has the beats that a hand count gives" {
   for person in neighbors {
     expect_counted_rightly(praise_drafts(person, roomy()))
     expect_counted_rightly(banter_drafts(person, roomy()))
+    expect_counted_rightly(peace_drafts(person, :una, roomy()))
   }
 }
 
@@ -89,6 +90,10 @@ test "every wording says what its singer means, and gives nothing else away" {
 
   for draft in praise_drafts(:una, roomy()).drafts {
     expect by_hand.read(leader, draft.words) == Reading { gist: :praise, named: [:una] }
+  }
+
+  for draft in peace_drafts(:una, :morag, roomy()).drafts {
+    expect by_hand.read(leader, draft.words) == Reading { gist: :praise, named: [:una, :morag] }
   }
 
   for draft in banter_drafts(:una, roomy()).drafts {

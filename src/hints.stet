@@ -29,7 +29,9 @@ fn ideas(session: Session) -> List<Drafts> {
   }
 
   neediest_first = session.moods.sorted_by(mood => (mood.wants_rest(session.round), Int(mood.will)))
-  neediest_first.map(mood => idea_for(session, mood, line)) + [compose.drafts(:work, line)]
+  session.grudges.map(grudge => compose.peace_drafts(grudge.bearer, grudge.against, line))
+    + neediest_first.map(mood => idea_for(session, mood, line))
+    + [compose.drafts(:work, line)]
 }
 
 fn idea_for(session: Session, mood: Mood, line: Drafts) -> Drafts {

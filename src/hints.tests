@@ -44,3 +44,23 @@ test "a hint is a new line that the table accepts, even when lines are short and
     session.lead(line)
   }
 }
+
+test "every peacemaking line is heard as praise of both women" {
+  (first, second) = (each(neighbors), each(neighbors))
+  if first == second { return }
+  for draft in compose.peace_drafts(first, second, Drafts(1000, "")).drafts {
+    for lilt in ["", ", O", ", hi ro, ho ro, hi ri, hu o"] {
+      expect listen.hear(draft.words + lilt) == listen.Heard { praised: [first, second] }
+    }
+  }
+}
+
+test "while a grudge stands, the hint is a line that ends it" (seed: u32) {
+  var rng = random.new(seed)
+  village = Village { tales: [Tale { ..goat, is_sore: true, witnesses: [:una] }] }
+  opening = "Una, and Morag{", O".repeat(each(0..12))}?"
+  var session = Session.open(village, "Hi ro", opening, rng)
+  expect session.grudges.size == 1
+  session.lead(suggest(session, edit rng))
+  expect session.grudges == []
+}
