@@ -18,13 +18,13 @@ const dictionary = """
   moon more much my night nine no noon nose not notes now o och of oh old on one our out own pass
   peace peat peats pet pig pinched pipe place plain poached poor psalm push put rain ram ran read
   rent rest rhyme rhymes ri right ro rode round rowed sake sang sank save saw say sea seal seals
-  searched set shame share shawl she sheep shoes should shreds shy since sing slept smoked snored so
-  sold spent spoils spoons sprat stole stone stop sung swam swear sweet tale tales talk talks tea
-  tell tells than thanks that that's thatch the them then there there's these they think this
-  thought through thump tide till times to toes tongue too took town true truth tune turn tut tweed
-  twice two us voice wait wall want warm warmed was we'll we've wear well were wet whale what
-  wheesht when while whole will winks with wool word worse would wrong wrote yes you you'll you're
-  you've your
+  searched see set shame share shawl she sheep shoes should shreds shy since sing slept smoked
+  snored so sold spent spoils spoons sprat stole stone stop sung swam swear sweet tale tales talk
+  talks tea tell tells than thanks that that's thatch the them then there there's these they think
+  this thought through thump tide till times to toes tongue too took town true truth tune turn tut
+  tweed twice two us voice wait wall want warm warmed was we'll we're we've wear well were wet whale
+  what wheesht when while whole will winks with wool word worse would wrong wrote yes you you'll
+  you're you've your
 
   a-cross af-ter a-gain a-ground a-light a-lone al-ways a-mong ar-gues a-round bak-ing bal-lad
   ban-nock ban-nocks beat-ing be-fore be-hind bet-ter bon-nie brav-est but-ter but-ter's com-ing
@@ -153,7 +153,7 @@ pub fn read(singer: Person, verse: Str) -> Reading {
 
 // Whether a tease says that its singer was there, as a challenge does.
 pub fn is_testimony(verse: Str) -> Bool {
-  has_any(" {words(verse).join(" ")} ", "i was, saw you, fib")
+  has_any(" {words(verse).join(" ")} ", "i was there, behind the wall, saw you, fib")
 }
 
 fn has_any(spaced: Str, phrases: Str) -> Bool {

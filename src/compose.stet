@@ -6,7 +6,7 @@ import random
 import unicode
 import ./deeds { Deed, reworded }
 import ./meter { Drafts }
-import ./song { Gossip, Meaning }
+import ./song { Gossip, Meaning, Question }
 import ./village { Person }
 
 // The shortest line that holds a name and a deed.
@@ -72,6 +72,24 @@ pub fn banter_drafts(person: Person, line: Drafts) -> Drafts {
       "goes to market in her husband's boots",
     ])
     .ornament([", she does", ", and always has"])
+}
+
+// Ways to put a question, for the leader to borrow.
+pub fn question_drafts(question: Question, line: Drafts) -> Drafts {
+  about = question.about.called
+  phrases: List<Text> = [
+    "and {about}",
+    "what of {about}",
+    "what did {about} do",
+    "what do you know of {about}",
+    "have you a tale of {about}",
+    "what did you see {about} do",
+  ]
+  line
+    .then(["{question.asked.called}, "])
+    .then(phrases.map(phrase => phrase[..]))
+    .ornament([", then", ", my lass", ", if you can tell", ", now that we're all here"])
+    .as_question()
 }
 
 pub fn drafts(meaning: Meaning, line: Drafts) -> Drafts {

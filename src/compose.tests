@@ -53,6 +53,7 @@ test "every wording in the phrase book has the beats that a hand count gives" {
   for person in neighbors {
     expect_counted_rightly(praise_drafts(person, roomy()))
     expect_counted_rightly(banter_drafts(person, roomy()))
+    expect_counted_rightly(question_drafts(Question { asked: person, about: :una }, roomy()))
     expect_counted_rightly(peace_drafts(person, :una, roomy()))
   }
 }

@@ -205,7 +205,7 @@ fn is_affirmed_at(verses: [Printed], at: Int, tale: Tale) -> Bool {
   if verse.reading.deeds.has(tale.deed) { return true }
   by_hand.is_testimony(verse.words)
     and verses[..at].last_where(other => teased_in(other).has(tale.about)) is some(tease)
-    and tease.reading.deeds.has(tale.deed)
+    and is_echo_of(tale.deed.topic, tease)
 }
 
 // Beside what the leader saw, /who lists just the true tales that she has heard a neighbor affirm.

@@ -5,8 +5,8 @@ import ./deeds { Deed }
 import ./meter { Drafts }
 import ./mood { Mood }
 import ./session { Session }
-import ./song { Song, gossip_of }
-import ./village { leader }
+import ./song { Question, Song, gossip_of }
+import ./village { Person, leader }
 
 // Repeats a line of hers only if she has sung every line that could be suggested.
 pub fn suggest(session: Session, edit rng: random.Rng) -> Text {
@@ -40,6 +40,10 @@ fn idea_for(session: Session, mood: Mood, line: Drafts) -> Drafts {
       return compose.drafts(:tell(mood.person, deed), line)
     }
 
+    if not mood.is_flagging() and safe_question(session, mood.person) is some(question) {
+      return compose.question_drafts(question, line)
+    }
+
     if not mood.is_flagging() or mood.is_sated(session.round) {
       return compose.banter_drafts(mood.person, line)
     }
@@ -60,4 +64,22 @@ fn safe_deed(song: Song, mood: Mood) -> Deed? {
         and song.times_answered(gossip_of(tale.about, tale.deed)) == 0
     })
     .map(tale => tale.deed)
+}
+
+// Returns a new question for her, about a woman whose unseen tale the leader has still to hear.
+// That tale may be sore, so the woman has to be merry.
+fn safe_question(session: Session, asked: Person) -> Question? {
+  session.moods
+    .filter(mood => mood.person != asked and mood.is_merry() and not mood.wants_rest(session.round))
+    .map(mood => Question { asked, about: mood.person })
+    .first_where(question => {
+      not has_learned_of(session.song, question.about)
+        and not session.song.verses.any(verse => verse.question == question)
+    })
+}
+
+fn has_learned_of(song: Song, person: Person) -> Bool {
+  song.village.tales.any(tale => {
+    tale.about == person and not tale.is_known_to(leader) and song.first_teller(tale) is not none
+  })
 }

@@ -1,3 +1,4 @@
+import ./by_hand
 import ./listen
 import ./village { Person, Tale, Village, neighbors }
 
@@ -63,4 +64,66 @@ test "while a grudge stands, the hint is a line that ends it" (seed: u32) {
   expect session.grudges.size == 1
   session.lead(suggest(session, edit rng))
   expect session.grudges == []
+}
+
+test "a suggested question fits the beat, and is heard as it was meant" {
+  question = Question { asked: each(neighbors), about: :una }
+  if question.asked == :una { return }
+  var rng = random.new(1)
+  for length in compose.min_beats..=24 {
+    for _ in 0..5 {
+      line = compose.question_drafts(question, Drafts(length, "")).finish(edit rng)
+        else panic("no question fits")
+      expect by_hand.beats(line) == length and listen.hear(line) == listen.Heard { question }
+    }
+  }
+}
+
+test "a hint asks about a merry woman, never twice the same, and only until her tale is heard" {
+  secret = Tale { about: :kirsty, deed: :cake, is_sore: each(true, false), witnesses: [:effie] }
+  var rng = random.new(1)
+  var session = Session.open(Village { tales: [secret] }, "Hi ro", "Kirsty is so kind", rng)
+  expect listen.hear(suggest(session, edit rng)).question
+    == Question { asked: :morag, about: :kirsty }
+
+  session.lead("Morag, and Kirsty?")
+  expect safe_question(session, :morag) is none
+  expect safe_question(session, :effie) == Question { asked: :effie, about: :kirsty }
+  expect safe_question(session, :kirsty) is none  // Nobody else is merry.
+
+  session.lead("Effie, and Kirsty?")
+  expect session.song.first_teller(secret) == :effie and safe_question(session, :una) is none
+}
+
+// The leader would find it the same village, until somebody told her otherwise.
+fn with_other_secrets(village: Village, edit rng: random.Rng) -> Village {
+  var other = copy village
+  secrets = village.tales.filter(tale => not tale.is_known_to(leader))
+  var deeds = secrets.map(tale => tale.deed)
+  rng.shuffle(edit deeds)
+  for edit tale in other.tales {
+    is_known = tale.is_known_to(leader)
+    tale.witnesses = rng.sample(neighbors.filter(person => person != tale.about), 2)
+    if is_known { tale.witnesses.push(leader) } else { tale.deed = deeds.remove(0) }
+  }
+
+  other
+}
+
+test "the same song gets the same hint, whatever the secrets are and whoever saw them" (seed: u32) {
+  var rng = random.new(seed)
+  village = Village.invent(edit rng)
+  other = with_other_secrets(village, edit rng)
+  var sessions = [village, other].map(it => Session.open(it, "Hi ro", "Una is so kind", rng))
+  while sessions[0].song.verses == sessions[1].song.verses
+      and sessions[0].moods == sessions[1].moods
+      and sessions[0].outcome() is none {
+    hints = sessions.map(session => {
+      var same = random.new(seed)
+      suggest(session, edit same)
+    })
+
+    expect hints[0] == hints[1]
+    for edit session in sessions { session.lead(hints[0]) }
+  }
 }

@@ -9,6 +9,7 @@ pub type Drafts {
   beats: Int,
   lyrics: Text,  // What has been sung so far, so that fresh phrases can be preferred.
   pub readonly drafts: List<Draft>,
+  end_mark: Text = "",  // It follows any lilt.
 }
 
 const cost_of_reuse = 2
@@ -28,6 +29,8 @@ pub fn Drafts.ornament(self, phrases: [Str]) -> Drafts { @extended(phrases, 1, 0
 
 // Adds this phrase unless there's no room for it.
 pub fn Drafts.if_room(self, phrase: Str) -> Drafts { @extended([phrase], 0, cost_of_omission) }
+
+pub fn Drafts.as_question(self) -> Drafts { Drafts { ..self, end_mark: "?" } }
 
 fn Drafts.extended(self, phrases: [Str], cost_per_beat: Int, cost_to_skip: Int?) -> Drafts {
   var drafts = List<Draft>()
@@ -49,7 +52,7 @@ fn Drafts.extended(self, phrases: [Str], cost_per_beat: Int, cost_to_skip: Int?)
     }
   }
 
-  Drafts { beats: @beats, lyrics: @lyrics, drafts }
+  Drafts { beats: @beats, lyrics: @lyrics, drafts, end_mark: @end_mark }
 }
 
 // Picks a draft, and lilts away any beats that it leaves. Returns none if no draft was short
@@ -66,7 +69,7 @@ pub fn Drafts.finish_where(self, edit rng: random.Rng, is_wanted: fn(Str) -> Boo
 
   costed.sort_by(draft => draft.cost)
   for draft in costed {
-    verse = draft.words + lilt(@beats - draft.beats)
+    verse = draft.words + lilt(@beats - draft.beats) + @end_mark
     if is_wanted(verse) { return verse }
   }
 
