@@ -106,6 +106,17 @@ pub spec fn Session.has_line_at(self, at: Int, line: Str) -> Bool {
     and verse.teases == listen.hear(line).teases
 }
 
+// The woman who was asked sang this verse, and teases nobody in it but the one she was asked about.
+spec fn Session.has_reply_at(self, at: Int, question: Question) -> Bool {
+  @song.verses.get(at) is some(verse)
+    and verse.singer == question.asked
+    and every gossip in verse.teases { gossip.about == question.about }
+}
+
+spec fn praises_both(heard: Heard, grudge: Grudge) -> Bool {
+  heard.praised.has(grudge.bearer) and heard.praised.has(grudge.against)
+}
+
 pub fn check_refrain(refrain: Str) {
   claim succeeds == is_refrain(refrain)
 
@@ -120,6 +131,10 @@ pub fn Session.open(village: Village, refrain: Str, line: Str, rng: random.Rng) 
       and result.has_line_at(0, line)
       and result.song.refrain == refrain
       and result.song.village == village
+  }
+
+  claim if succeeds and listen.hear(line).question is some(question) {
+    result.has_reply_at(1, question)
   }
 
   check_refrain(refrain)
@@ -155,9 +170,14 @@ pub fn Session.lead(edit self, line: Str) {
       + (old @song).waiting.size
       + 4
 
+  // A question gets its reply at once.
+  claim if succeeds and listen.hear(line).question is some(question) {
+    @has_reply_at((old @song).verses.size + 1, question)
+  }
+
   // Only praise of both women ends a grudge.
   claim every grudge in old @grudges {
-    @grudges.has(grudge) or grudge.is_mended_by(listen.hear(line).praised)
+    @grudges.has(grudge) or praises_both(listen.hear(line), grudge)
   }
 
   // A line that keeps the rules is sung, and any other costs nothing.
@@ -238,6 +258,8 @@ fn Session.follow(edit self, heard: Heard) {
   claim @is_leaders_turn()
   claim @song.verses.size
     <= (old self).longest() + heard.praised.size + (if heard.question is none { 0 } else { 2 })
+  claim if heard.question is some(question) { @has_reply_at((old @song).verses.size, question) }
+  claim every grudge in old @grudges { @grudges.has(grudge) or praises_both(heard, grudge) }
 
   for at, person in heard.praised {
     invariant @longest() == (old self).longest() + at
@@ -268,6 +290,7 @@ fn Grudge.is_mended_by(self, praised: [Person]) -> Bool {
 fn Session.reply(edit self, question: Question) {
   proved require question.asked != question.about and @song.waiting.is_empty()
   claim @longest() <= (old self).longest() + 2
+  claim @has_reply_at((old @song).verses.size, question)
 
   meaning: Meaning = if @fair_game().has(question.about) {
     has_grudge = @grudges.has(Grudge { bearer: question.asked, against: question.about })
@@ -283,6 +306,7 @@ fn Session.reply(edit self, question: Question) {
 fn Session.hear_answers(edit self) {
   claim @is_leaders_turn()
   claim @song.verses.size <= (old self).longest()
+  claim (old @grudges).is_prefix_of(@grudges)
 
   while @song.due() is some(tease) {
     decreases @verses_ahead()
@@ -297,6 +321,7 @@ fn Session.hear_answers(edit self) {
 fn Session.answer(edit self, tease: Tease) {
   proved require @song.due() == tease
   claim @song.verses.size > (old @song).verses.size and @longest() == (old self).longest()
+  claim (old @grudges).is_prefix_of(@grudges)
 
   // If she points to a better tale, she goes straight on to tease someone else.
   spec at = (old @song).verses.size

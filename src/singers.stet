@@ -202,6 +202,7 @@ pub fn reply(
 ) -> Meaning {
   proved require about != singer and song.waiting.is_empty()
   claim may_sing(singer, result, song)
+  claim if teased_by(result) is some(gossip) { gossip.about == about }
 
   untold = song.village.tales.filter(tale => tale.about == about and can_tell(song, singer, tale))
   if has_grudge and untold.first_where(tale => tale.is_sore) is some(sore) {
