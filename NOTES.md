@@ -59,7 +59,8 @@ None. The owner has settled the earlier five as the program stands.
 - She leaves a woman be who is flagging or wants a rest, grudge or no grudge. Otherwise she tells a
   tale that she saw and that hasn't come up (the one that the leader doesn't know, then a harmless
   one, then a sore one), or else repeats hearsay, or else has nothing to tell.
-- A tale has come up once anyone has sung it of its woman, even as a guess that was denied.
+- A tale has come up once its woman has been teased with it or has owned it, even if it was a guess
+  that she denied. One inside a line that's heard as cruelty or praise doesn't count.
 - Morag and Effie are friends, and so are Kirsty and Una. A woman passes over her friend's sore
   tale, even as hearsay of a thing that she never saw, and then sounds like one who knows nothing.
 - A woman who is stung by a neighbor's telling bears her a grudge from that moment, so it already

@@ -27,9 +27,23 @@ pub const help = """
     To tease a neighbor, name her. Use a tale that you know, or make one up.
     To praise her, use a word such as kind, bonnie, clever or finest.
     If you're teased, confess (aye, yes), deny it (no, never) or name someone else.
+    To ask, begin with her name and a comma, name one other, and end with "?",
+      as in "Morag, what did Effie do?" A tale, a kind word or a cruel one makes
+      it an ordinary line. You can't ask while you owe an answer.
 
-    /who   shows who's at the table, what you know, and how they all feel
-    /hint  suggests a line that fits
+  A question teases nobody. The woman asked leaves the other be if she's flagging
+  or wants a rest. Otherwise she tells a fresh tale that she saw (one that you
+  don't know first, a sore one last), or repeats hearsay, or has nothing to tell.
+  Morag and Effie are friends, and so are Kirsty and Una. Nobody sings her
+  friend's sore tale.
+
+  A woman who is stung by a neighbor's telling bears her a grudge. Her laughs then
+  do no work, she teases that neighbor when she can, and if asked about her, she
+  tells the sore tale first. Only a line that praises both ends it, as in "Morag
+  and Una are kind". You can still win, but they'll go home not speaking.
+
+    /who   shows the table, what you know or have heard, and how they all feel
+    /hint  suggests a line that fits, which may ask a question or make peace
     /pass  lets the next woman lead a verse
     /quit  ends the song
   """

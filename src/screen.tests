@@ -1,4 +1,5 @@
 import random
+import ./listen
 import ./singers
 import ./song { Meaning }
 
@@ -57,4 +58,11 @@ test "a pair who each bear the other a grudge are named once" {
     Grudge { bearer: :morag, against: :una },
   ]
   expect estranged(grudges) == ["Una and Morag", "Effie and Una"]
+}
+
+test "the lines that /help gives as examples do what it says" {
+  said = help.words().list().join(" ")
+  (question, peace) = ("Morag, what did Effie do?", "Morag and Una are kind")
+  expect said.contains(question) and listen.hear(question).question is not none
+  expect said.contains(peace) and listen.hear(peace).praised == [:morag, :una]
 }
