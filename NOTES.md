@@ -1,7 +1,12 @@
 # Notes
 
 ## Open questions about the spec
-None. The owner has settled the earlier five as the program stands.
+1. **Should a first line that teases be brought home at all?** The ticket doesn't say what happens
+   to one such as "Morag has a sweetheart, O". From a neighbor's mouth it teases Morag again, and
+   rules 4 and 7 outrank the ticket. So it's brought home, but Morag answers it before the status,
+   and Effie is passed over as its singer if it's Morag's sore tale. The cost is that such a song
+   ends on that answer, and not on the first line. The other ways are to leave it without a
+   homecoming, or to change rules 4 and 7 so that a line that's given back teases nobody.
 
 ## Rules that must always hold
 1. Every verse, mine or a neighbor's, has as many beats as my opening line.
@@ -75,6 +80,15 @@ None. The owner has settled the earlier five as the program stands.
 - A hint may be a question or a peacemaking line, and goes only by what the leader knows and sees.
 - A hint repeats a line of the leader's only if she has sung every line that it could suggest.
 - The cloth takes 60 units of work: one for each verse, and one for each laugh.
+- A song that's won is brought home, once, and no other song is: a neighbor sings the opening line
+  again, word for word. The closing words count that verse, and it changes no mood or grudge.
+- Its singer is the one whose last verse is the earliest. One who hasn't sung comes first, and among
+  those the first in the status line. She's passed over if the line teases her friend and has a key
+  word of that friend's sore tale, even beside a cruel word or another tale.
+- The line that's brought home teases those whom it teased at first, but for its singer. Each
+  answers in one verse, which is counted too, changes no mood and sets nothing off. She confesses a
+  deed that she has already owned, and otherwise denies it. Praise or a question in the line gets
+  no reply, and the leader's words about herself are no tease of her.
 - Someone who has had enough can't be won back, but the answers that are owed are sung before she
   leaves.
 - Winning, losing, quitting and the end of the input all exit with 0.
