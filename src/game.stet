@@ -137,7 +137,8 @@ fn Game.take_line(edit self, line: Str) {
   }
 }
 
-// Tells what has been sung since the last line, and ends the game if the song is over.
+// Tells what has been sung since the last line, and ends the game if the song is over. A song
+// that's won is first brought home.
 fn Game.tell(edit self) -> List<Text> {
   claim if old @stage is :singing(waulking) {
     (@stage is :over) == (waulking.outcome() is not none)
@@ -146,6 +147,8 @@ fn Game.tell(edit self) -> List<Text> {
   }
 
   :singing(waulking) = edit @stage else return []
+  if waulking.outcome() is some(:done) { waulking.bring_home() }
+
   var lines: List<Text> = [""]
   for event in waulking.take_events() { lines.push(screen.event(event, waulking.song)) }
   lines.extend(["", screen.status(waulking)])

@@ -258,8 +258,45 @@ fn Play.expect_grudges(self, verses: [Printed]) {
   expect @has_printed("aren't speaking") == (@is_won() and not grudges.is_empty())
 }
 
+const homecoming = " takes up your first line, to bring the song home.)"
+
+// Returns how many verses had been sung when a neighbor took up the first line.
+fn Play.taken_up_at(self) -> Int? {
+  at = try @printed.find_where(line => line.ends_with(homecoming))
+  @printed[..at].count(line => line.starts_with("  All "))
+}
+
+// Strikes out each woman as the verses are read backward, until one is left or the verses run out.
+fn longest_silent(verses: [Printed]) -> Person {
+  var left = copy neighbors
+  for verse in reverse verses {
+    if left.size > 1 { left.retain(person => person != verse.singer) }
+  }
+
+  left[0]
+}
+
+// A song that's won is brought home once, and no other is.
+fn Play.expect_homecoming(self, verses: [Printed]) {
+  expect @printed.count(line => line.ends_with(homecoming)) == if @is_won() { 1 } else { 0 }
+  at = @taken_up_at() else return
+  singer = longest_silent(verses[..at])
+  ending = @from_homecoming()
+  expect ending[..2]
+    == ["          ({singer.called}{homecoming}", "  {singer.called.pad_end(8)}{verses[0].words}"]
+  expect verses.size == at + 1
+  expect ending[3].starts_with("Cloth [")
+  expect @has_printed("The cloth is done, in {verses.size} verses:")
+}
+
+// Returns what was printed from the aside on.
+fn Play.from_homecoming(self) -> [Text] {
+  @printed[(@printed.find_where(line => line.ends_with(homecoming)) else panic("no homecoming"))..]
+}
+
 fn Play.expect_rules(self) {
   verses = @verses()
+  @expect_homecoming(verses)
   @expect_grudges(verses)
   if not @is_over() { @expect_learned(verses) }
   var owed = List<Debt>()
@@ -514,5 +551,73 @@ test "a tale that stings starts a grudge, which praise of both women ends" {
   expect play.has_printed("(Una lets go of her grudge against Morag.)") == is_peace
   if is_peace {
     expect play.verses().map(verse => verse.singer) == [leader, :morag, :una]
+  }
+}
+
+fn following_hints(
+  seed: u32,
+  opening: Str = "Thump the cloth and pass it on",
+  chorus: Str = "Hi ri ri o",
+) -> Play {
+  var play = Play { game: Game(seed), length: 7 }
+  for line in [chorus, opening] { play.enter(line) }
+  while not play.is_over() { play.make(:take_hint) }
+  play
+}
+
+test "a song that's won ends with its first line, and then the status and the closing words" {
+  play = following_hints(7)
+  expect play.offers.size == 15
+  expect play.printed.last_items(10) == [
+    "  Kirsty  Ghost? You've got the wrong girl there",
+    "  All         Hi ri ri o",
+    "          (Kirsty can hardly sing for laughing.)",
+    "          (Una takes up your first line, to bring the song home.)",
+    "  Una     Thump the cloth and pass it on",
+    "  All         Hi ri ri o",
+    "Cloth [##############################]",
+    "Morag merry, Effie merry, Ishbel merry, Kirsty merry, Una merry",
+    "The cloth is done, in 45 verses: thick, soft, and a hand narrower than it was.",
+    "Nobody will go home. They'll be singing this one in Ardvannay for years.",
+  ]
+}
+
+test "a song that's won by the leader's own answer is brought home" {
+  play = following_hints(6)
+  expect play.offers.size == 14 and play.offers[13].line == "Aye, I wrote love notes, so there"
+  expect play.from_homecoming()[1] == "  Ishbel  Thump the cloth and pass it on"
+  expect play.has_printed("The cloth is done, in 45 verses")
+}
+
+test "the table doesn't lose heart at hearing the first line again" {
+  play = following_hints(3, "Round and round it goes")
+  ending = play.from_homecoming()
+  expect ending[1] == "  Ishbel  Round and round it goes"
+  expect ending[4] == "Morag quiet, Effie quiet, Ishbel merry, Kirsty quiet, Una quiet"
+  expect play.has_printed("The cloth is done, in 51 verses")
+}
+
+test "the first line and the refrain come back just as they were typed" {
+  play = following_hints(3, "Dry the tweed beside the fi-re!", "Hì rì, hò ro!")
+  expect play.from_homecoming()[1..3]
+    == ["  Kirsty  Dry the tweed beside the fi-re!", "  All         Hì rì, hò ro!"]
+  expect play.has_printed("The cloth is done, in 43 verses")
+}
+
+test "bringing the song home ends no grudge" {
+  play = following_hints(113)
+  expect play.from_homecoming()[1] == "  Ishbel  Thump the cloth and pass it on"
+  expect play.has_printed("The cloth is done, in 46 verses")
+  expect play.printed.last()?.ends_with("but Effie and Kirsty aren't speaking.") == true
+}
+
+test "a song that's lost or broken off isn't brought home" {
+  lost = after(7, ["Morag is a wicked hag", "Morag is an ugly hag"])
+  expect lost.has_printed("Morag lets go of the cloth") and lost.has_printed("After 5 verses")
+  quit = after(7, ["/quit"])
+  expect quit.printed.last() == screen.broken_off
+  for play in [lost, quit] {
+    expect play.taken_up_at() is none
+    expect play.printed.count(line => line.contains("Thump the cloth and pass it on")) == 1
   }
 }

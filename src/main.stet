@@ -14,8 +14,12 @@ data Options {
 
 Options is cli.Cli { seed as "--seed N" }
 
-// A neighbor's verse has no way into the song but by the phrase book.
-claim never uses song.Song.sing except [singers.sing, session.Session.lead]
+// A neighbor's verse has no way into the song but by the phrase book, unless it's the opening line.
+claim never uses song.Song.sing except [
+  singers.sing,
+  session.Session.lead,
+  session.Session.bring_home,
+]
 
 fn play(seed: u64) {
   var game = Game(seed), input = io.stdin()

@@ -125,6 +125,7 @@ pub fn event(happened: Event, song: Song) -> Text {
       aside("{grudge.bearer.called} bears {grudge.against.called} a grudge for that")
     :forgave(grudge) =>
       aside("{grudge.bearer.called} lets go of her grudge against {grudge.against.called}")
+    :took_up(person) => aside("{person.called} takes up your first line, to bring the song home")
     :sung_before => aside("They've had that verse already, and every hand slackens")
     :restless(people) => aside("Left out, and eyeing the door: {names(people)}")
   }

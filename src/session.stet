@@ -43,6 +43,7 @@ pub type Event =
   | disbelieved(Person)
   | begrudged(Grudge)
   | forgave(Grudge)
+  | took_up(Person)
 
 pub type Outcome = done | walked_out(Person)
 
@@ -232,6 +233,18 @@ pub fn Session.pass(edit self) {
 
   @last_passed = @round
   @hear_answers()
+}
+
+// Ends a song that's won, by having a neighbor give the leader her opening line back.
+pub fn Session.bring_home(edit self) {
+  proved require @outcome() is some(:done)
+
+  // Sung again, a tease would be owed an answer.
+  if not @song.verses[0].teases.is_empty() { return }
+
+  verse = singers.reprise(@song)
+  @song.sing(verse)
+  @events.extend([:took_up(verse.singer), :sang(verse)])
 }
 
 // Fresh gossip about the leader always comes from a witness, so it's true.

@@ -471,3 +471,24 @@ test "asked about that woman and no other, she tells the sore tale first" {
   expect session.song.verses[2].meaning
     == Meaning.tell(:morag, if grudge == una_against_morag { :pipe } else { :goat })
 }
+
+// Finishes the cloth and brings the song home. Returns the verses that this adds.
+fn Session.finish(edit self) -> List<Verse> {
+  sung = @song.verses.size
+  @laughs = cloth_work
+  @bring_home()
+  @song.verses[sung..]
+}
+
+test "she who hasn't sung brings the song home, or else she whose last verse is the earliest" {
+  var session = opened("Thump the cloth along")
+  (sung, singer) = each<(List<Person>, Person)>(
+    ([], :morag),
+    ([:morag, :ishbel], :effie),
+    ([:una, :kirsty, :ishbel, :effie, :morag], :una),
+    ([:una, :kirsty, :ishbel, :effie, :morag, :una], :kirsty),
+  )
+  for person in sung { session.sing(person, :work) }
+  expect session.finish() == [Verse { singer, words: "Thump the cloth along" }]
+  expect session.wills() == [6, 6, 6, 6, 6] and session.outcome() == :done
+}

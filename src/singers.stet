@@ -6,7 +6,7 @@ import ./mood { Barb, Feeling }
 import ./song {
   Gossip, Manner, Meaning, Song, Tease, Verse, betrays, gossip_of, has_source, is_reply, was_sung,
 }
-import ./village { Person, Tale, leader }
+import ./village { Person, Tale, leader, neighbors }
 
 pub spec fn may_sing(singer: Person, meaning: Meaning, song: Song) -> Bool {
   has_source(singer, meaning, song.village, song.verses)
@@ -64,7 +64,7 @@ fn mentioned_by(singer: Person, meaning: Meaning) -> Gossip? {
   }
 }
 
-// Every verse of a neighbor's comes through here.
+// Every verse in a neighbor's own words comes through here.
 pub fn sing(edit song: Song, singer: Person, meaning: Meaning, edit rng: random.Rng) {
   proved require may_sing(singer, meaning, song)
   claim has_sung(singer, meaning, old song, song)
@@ -91,6 +91,12 @@ pub fn sing(edit song: Song, singer: Person, meaning: Meaning, edit rng: random.
     mentions: mentioned_by(singer, meaning),
     manner,
   })
+}
+
+// Returns the opening line, as a verse of the neighbor who has gone longest without one.
+pub fn reprise(song: Song) -> Verse {
+  singer = neighbors.min_by(person => song.last_sang(person)) else panic("there are five neighbors")
+  Verse { singer, words: song.verses[0].words }
 }
 
 pub fn barb(song: Song, tease: Tease) -> Barb {

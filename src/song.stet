@@ -34,7 +34,7 @@ pub type Meaning =
 pub data Verse {
   singer: Person,
   words: Text,
-  meaning: Meaning? = none,   // The leader's verses are in her own words, and have none.
+  meaning: Meaning? = none,   // A verse in the leader's own words has none, whoever sings it.
   teases: List<Gossip> = [],  // Each woman in here is owed an answering verse.
   mentions: Gossip? = none,   // What the singer says about herself, to own it or to deny it.
   manner: Manner = :playful,
@@ -175,8 +175,18 @@ spec fn is_true_to(verse: Verse, meaning: Meaning) -> Bool {
   }
 }
 
+// A neighbor sings the opening line again, word for word.
+pub spec fn gives_back(verse: Verse, opening: Verse) -> Bool {
+  verse.singer != leader
+    and verse.words == opening.words
+    and verse.meaning is none
+    and verse.mentions is none
+    and verse.teases == opening.teases
+}
+
 pub spec fn is_honest(verse: Verse, village: Village, earlier: [Verse]) -> Bool {
   verse.singer == leader
+    or (earlier.first() is some(opening) and gives_back(verse, opening))
     or (verse.meaning is some(meaning)
       and has_source(verse.singer, meaning, village, earlier)
       and is_true_to(verse, meaning))
@@ -281,6 +291,11 @@ pub spec fn affirms(verse: Verse, tale: Tale) -> Bool {
     or (verse.singer == tale.about
       and verse.meaning is some(:confess(deed) | :volunteer(deed) | :unburden(deed))
       and deed == tale.deed)
+}
+
+// Returns where her last verse is, or -1 if she hasn't sung.
+pub fn Song.last_sang(self, person: Person) -> Int {
+  @verses.find_last_where(verse => verse.singer == person) else -1
 }
 
 pub fn Song.lyrics(self) -> Text { @verses.map(verse => verse.words).join("\n") }
