@@ -25,10 +25,10 @@ data Offer { line: Text, at: Int }
 
 type Play { game: Game, length: Int, printed: List<Text> = [], offers: List<Offer> = [] }
 
-fn Play.new(seed: u32, length: Int) -> Play {
+fn Play.new(seed: u32, length: Int, opening: Str = "Thump it", end: Str = "") -> Play {
   var play = Play { game: Game(seed), length }
   play.enter(refrain)
-  play.sing("Thump it")
+  play.sing(opening, end)
   play
 }
 
@@ -95,16 +95,17 @@ data Printed { singer: Person, words: Text, reading: Reading }
 
 // Reads the verses back from the screen, and expects the refrain after each.
 fn Play.verses(self) -> List<Printed> {
+  taken_up_at = @taken_up_at()
   var verses = List<Printed>()
   for at, line in @printed {
     for singer in Person.all {
       if line.strip_prefix("  {singer.called} ") is some(words) {
         expect @printed[at + 1] == "  All         {refrain}"
-        verses.push(Printed {
-          singer,
-          words: words.trim(),
-          reading: by_hand.read(singer, words.trim()),
-        })
+
+        // A question that's given back is still a question, even from one of its two women.
+        is_asked = verses.size == taken_up_at and verses[0].reading.gist is :question
+        reading = by_hand.read(if is_asked { leader } else { singer }, words.trim())
+        verses.push(Printed { singer, words: words.trim(), reading })
       }
     }
   }
@@ -267,8 +268,8 @@ fn Play.taken_up_at(self) -> Int? {
 }
 
 // Strikes out each woman as the verses are read backward, until one is left or the verses run out.
-fn longest_silent(verses: [Printed]) -> Person {
-  var left = copy neighbors
+fn longest_silent(among: [Person], verses: [Printed]) -> Person {
+  var left = copy among
   for verse in reverse verses {
     if left.size > 1 { left.retain(person => person != verse.singer) }
   }
@@ -276,16 +277,29 @@ fn longest_silent(verses: [Printed]) -> Person {
   left[0]
 }
 
+fn shames_friend(singer: Person, verse: Printed, village: Village) -> Bool {
+  village.tales.any(tale => {
+    [singer.called, tale.about.called].sorted().join(" ") is "Effie Morag" | "Kirsty Una"
+      and tale.is_sore
+      and teased_in(verse).has(tale.about)
+      and verse.reading.deeds.has(tale.deed)
+  })
+}
+
 // A song that's won is brought home once, and no other is.
 fn Play.expect_homecoming(self, verses: [Printed]) {
   expect @printed.count(line => line.ends_with(homecoming)) == if @is_won() { 1 } else { 0 }
   at = @taken_up_at() else return
-  singer = longest_silent(verses[..at])
+  loyal = neighbors.filter(singer => not shames_friend(singer, verses[0], @game.village))
+  singer = longest_silent(loyal, verses[..at])
   ending = @from_homecoming()
   expect ending[..2]
     == ["          ({singer.called}{homecoming}", "  {singer.called.pad_end(8)}{verses[0].words}"]
-  expect verses.size == at + 1
-  expect ending[3].starts_with("Cloth [")
+
+  // Only the answers that it's owed come after it, and with no asides.
+  teased = teased_in(verses[0]).filter(person => person != singer)
+  expect verses[at + 1..].map(verse => verse.singer) == teased
+  expect ending[3 + 2 * teased.size].starts_with("Cloth [")
   expect @has_printed("The cloth is done, in {verses.size} verses:")
 }
 
@@ -296,6 +310,7 @@ fn Play.from_homecoming(self) -> [Text] {
 
 fn Play.expect_rules(self) {
   verses = @verses()
+  taken_up_at = @taken_up_at()
   @expect_homecoming(verses)
   @expect_grudges(verses)
   if not @is_over() { @expect_learned(verses) }
@@ -303,7 +318,12 @@ fn Play.expect_rules(self) {
   for at, verse in verses {
     @expect_offers_judged(verses, at, owed)
     expect by_hand.beats(verse.words) == @length
-    if verse.singer != leader { expect_honest(verse, verses[..at], @game.village) }
+    if at == taken_up_at {
+      expect verse.words == verses[0].words
+    } else if verse.singer != leader {
+      expect_honest(verse, verses[..at], @game.village)
+    }
+
     expect_loyal(verse, @game.village)
 
     // Answers come in turn, and nobody answers who wasn't teased.
@@ -314,7 +334,7 @@ fn Play.expect_rules(self) {
     } else if verse.singer == leader {
       expect owed.is_empty()
       if verse.reading.gist is :question { expect_reply(verses[at + 1], verse) }
-    } else if verses[at - 1].reading.gist is not :question {
+    } else if at != taken_up_at and verses[at - 1].reading.gist is not :question {
       expect verse.reading.gist is :tease | :small_talk
     }
 
@@ -620,4 +640,31 @@ test "a song that's lost or broken off isn't brought home" {
     expect play.taken_up_at() is none
     expect play.printed.count(line => line.contains("Thump the cloth and pass it on")) == 1
   }
+}
+
+test "a song keeps the rules when it's brought home, whatever its first line says" {
+  kind = each(0..7)
+  var won = 0
+  for seed in 0..10 {
+    about = neighbors[seed % 5]
+    other = neighbors[(seed + 1 + seed / 5) % 5]
+    tales = Game(u32(seed)).village.tales.filter(tale => tale.about == about)
+    (sore, harmless) = (tales[0].deed.phrases()[0], tales[1].deed.phrases()[0])
+    (opening, end) = match kind {
+      0 => ("{about.called} {sore}", "")
+      1 => ("{about.called} {harmless}", "")
+      2 => ("{about.called}, {other.called} {sore}", "")
+      3 => ("{about.called} the hag {sore}", "")
+      4 => ("Morag, Effie, Ishbel, Kirsty, Una", "")
+      5 => ("{about.called} is kind", "")
+      else => ("{about.called}, and {other.called}", "?")
+    }
+
+    var play = Play(u32(seed), 10, opening, end)
+    while not play.is_over() { play.make(:take_hint) }
+    play.expect_rules()
+    if play.is_won() { won += 1 }
+  }
+
+  expect won >= 5
 }

@@ -128,6 +128,12 @@ fn neighbor_called(word: Str) -> Person? {
   if person == leader { none } else { person }
 }
 
+// Returns every deed that her part of the line has a key word for, though a tease of her is heard
+// as one at most, and a cruel one as none.
+pub fn deeds_touched_on(line: Str, person: Person) -> List<Deed> {
+  last_cues(said_of(person, remarks.split(line)).join([])).keys()
+}
+
 fn said_of(person: Person, said: [Remark]) -> List<Phrase> {
   own = said.filter(remark => remark.about.has(person)).flat_map(remark => remark.phrases)
   [opening, first, ..] = said else return own

@@ -239,12 +239,14 @@ pub fn Session.pass(edit self) {
 pub fn Session.bring_home(edit self) {
   proved require @outcome() is some(:done)
 
-  // Sung again, a tease would be owed an answer.
-  if not @song.verses[0].teases.is_empty() { return }
-
   verse = singers.reprise(@song)
   @song.sing(verse)
   @events.extend([:took_up(verse.singer), :sang(verse)])
+
+  // Anyone whom it teases is owed her answer, but the song is won and her mood stays as it is.
+  while @song.due() is some(tease) {
+    @sing(tease.gossip.about, singers.last_answer(@song, tease.gossip))
+  }
 }
 
 // Fresh gossip about the leader always comes from a witness, so it's true.

@@ -492,3 +492,39 @@ test "she who hasn't sung brings the song home, or else she whose last verse is 
   expect session.finish() == [Verse { singer, words: "Thump the cloth along" }]
   expect session.wills() == [6, 6, 6, 6, 6] and session.outcome() == :done
 }
+
+fn Session.finishing_singers(edit self) -> List<Person> { @finish().map(verse => verse.singer) }
+
+test "those whom the first line teases answer it again, and nobody's mood changes" {
+  var session = opened(each("Una and Effie ride goats", "Una and Effie are hags"))
+  session.moods[seat(:una)].shift(1 - session.wills()[seat(:una)])
+  before = session.wills()
+  expect session.finishing_singers() == [:morag, :una, :effie]
+  expect session.wills() == before and session.grudges == [] and session.outcome() == :done
+}
+
+test "a woman who brings home a tease of herself owes it no answer" {
+  var session = opened("Morag rode a goat")
+  for person in neighbors[1..] { session.sing(person, :work) }
+  expect session.finish() == [Verse { singer: :morag, words: "Morag rode a goat" }]
+}
+
+test "praise, a question or the leader's own name is brought home with no reply" {
+  var session = opened(each("Una is so kind", "Una, and Effie?", "Mairi rode a goat"))
+  expect session.finishing_singers() == [:morag]
+}
+
+test "a woman is passed over just when the first line teases her friend with the sore tale" {
+  (line, singer) = each<(Str, Person)>(
+    ("Effie ate the cake", :ishbel),
+    ("Effie the hag ate the cake", :ishbel),
+    ("Effie rode a goat and ate the cake", :ishbel),
+    ("Effie rode a goat", :morag),
+    ("Effie is a hag", :morag),
+    ("Effie bakes the finest cake", :morag),
+    ("Effie rode a goat, Una ate the cake", :morag),
+  )
+  var session = opened(line)
+  for person in [Person.morag, :ishbel, :effie, :kirsty, :una] { session.sing(person, :work) }
+  expect session.finishing_singers()[0] == singer
+}

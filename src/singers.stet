@@ -2,11 +2,12 @@
 import random
 import ./compose
 import ./deeds { Deed }
+import ./listen
 import ./mood { Barb, Feeling }
 import ./song {
   Gossip, Manner, Meaning, Song, Tease, Verse, betrays, gossip_of, has_source, is_reply, was_sung,
 }
-import ./village { Person, Tale, leader, neighbors }
+import ./village { Person, Tale, Village, leader, neighbors }
 
 pub spec fn may_sing(singer: Person, meaning: Meaning, song: Song) -> Bool {
   has_source(singer, meaning, song.village, song.verses)
@@ -93,10 +94,30 @@ pub fn sing(edit song: Song, singer: Person, meaning: Meaning, edit rng: random.
   })
 }
 
-// Returns the opening line, as a verse of the neighbor who has gone longest without one.
+// Returns the opening line, as a verse of the neighbor who has gone longest without one, and
+// wouldn't shame a friend by it.
 pub fn reprise(song: Song) -> Verse {
-  singer = neighbors.min_by(person => song.last_sang(person)) else panic("there are five neighbors")
-  Verse { singer, words: song.verses[0].words }
+  opening = song.verses[0]
+  free = neighbors.filter(person => not would_shame_friend(person, opening, song.village))
+  singer = free.min_by(person => song.last_sang(person)) else panic("Ishbel keeps to herself")
+  teases = opening.teases.filter(gossip => gossip.about != singer)
+  Verse { singer, words: opening.words, teases }
+}
+
+// She would sing every word of the verse, so a sore tale counts even if it wasn't what was heard.
+fn would_shame_friend(singer: Person, verse: Verse, village: Village) -> Bool {
+  verse.teases.any(gossip => {
+    village.is_kept_quiet(singer, gossip.about, gossip.deed)
+      or listen.deeds_touched_on(verse.words, gossip.about)
+        .any(deed => village.is_kept_quiet(singer, gossip.about, deed))
+  })
+}
+
+// Chooses her answer when the opening line comes round again. She doesn't take back a confession,
+// and she makes no new one.
+pub fn last_answer(song: Song, gossip: Gossip) -> Meaning {
+  if gossip.deed is some(deed) and song.has_owned(gossip.about, deed) { return :confess(deed) }
+  if gossip.is_cruel { :protest(gossip) } else { :deny(gossip) }
 }
 
 pub fn barb(song: Song, tease: Tease) -> Barb {

@@ -148,3 +148,17 @@ test "a reply is hearsay only when she has no tale, and then only once" (seed: u
   sing(edit song, :morag, :wave_away(herring), edit rng)
   expect reply(song, :ishbel, :morag, false, edit rng) == :tell_nothing
 }
+
+test "at the last she confesses just what she has owned before, and protests at a cruel word" {
+  gossip = gossip_of(:morag, :goat)
+  first = each(Meaning.confess(:goat), :unburden(:goat), :deny(gossip), :brush_off(gossip))
+  var song = opened_with(gossip), rng = random.new(1)
+  sing(edit song, :morag, first, edit rng)
+  has_owned = first is :confess(_) | :unburden(_)
+  expect last_answer(song, gossip) == if has_owned { Meaning.confess(:goat) } else { :deny(gossip) }
+
+  other = each(gossip_of(:morag, :cake), gossip_of(:effie, :goat), herring)
+  expect last_answer(song, other) == :deny(other)
+  insult = Gossip { ..herring, is_cruel: true }
+  expect last_answer(song, insult) == :protest(insult)
+}

@@ -175,13 +175,14 @@ spec fn is_true_to(verse: Verse, meaning: Meaning) -> Bool {
   }
 }
 
-// A neighbor sings the opening line again, word for word.
+// A neighbor sings the opening line again, word for word. It teases the same women as before,
+// though she can't tease herself.
 pub spec fn gives_back(verse: Verse, opening: Verse) -> Bool {
   verse.singer != leader
     and verse.words == opening.words
     and verse.meaning is none
     and verse.mentions is none
-    and verse.teases == opening.teases
+    and verse.teases == opening.teases.filter(gossip => gossip.about != verse.singer)
 }
 
 pub spec fn is_honest(verse: Verse, village: Village, earlier: [Verse]) -> Bool {
@@ -291,6 +292,15 @@ pub spec fn affirms(verse: Verse, tale: Tale) -> Bool {
     or (verse.singer == tale.about
       and verse.meaning is some(:confess(deed) | :volunteer(deed) | :unburden(deed))
       and deed == tale.deed)
+}
+
+// Whether this neighbor has confessed the deed, teased with it or not.
+pub fn Song.has_owned(self, person: Person, deed: Deed) -> Bool {
+  @verses.any(verse => {
+    verse.singer == person
+      and verse.meaning is some(:confess(owned) | :volunteer(owned) | :unburden(owned))
+      and owned == deed
+  })
 }
 
 // Returns where her last verse is, or -1 if she hasn't sung.
