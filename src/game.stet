@@ -15,6 +15,10 @@ pub type Game { village: Village, rng: random.Rng, stage: Stage = :wants_refrain
   claim if @stage is :singing(waulking) { waulking.is_leaders_turn() }
   // A refrain that was accepted can't later be held against the opening line.
   claim if @stage is :wants_opening(refrain) { session.is_refrain(refrain) }
+  // A game that's over stays over.
+  claim every method {
+    if old @stage is :over { @stage is :over }
+  }
   // A song that has begun is never swapped for another.
   claim every method {
     if old @stage is :singing(before) {
@@ -145,6 +149,11 @@ fn Game.tell(edit self) -> List<Text> {
   } else {
     identical(self, old self)
   }
+
+  // A song is brought home just when it's won, and only once, since the game is then over.
+  claim Session.bring_home.calls.size <= 1
+  claim (Session.bring_home called)
+    == (old @stage is :singing(waulking) and waulking.outcome() is some(:done))
 
   :singing(waulking) = edit @stage else return []
   if waulking.outcome() is some(:done) { waulking.bring_home() }

@@ -15,11 +15,10 @@ data Options {
 Options is cli.Cli { seed as "--seed N" }
 
 // A neighbor's verse has no way into the song but by the phrase book, unless it's the opening line.
-claim never uses song.Song.sing except [
-  singers.sing,
-  session.Session.lead,
-  session.Session.bring_home,
-]
+claim never uses song.Song.sing except [singers.sing, session.Session.lead, singers.sing_reprise]
+
+// The opening line comes back only as a game ends.
+claim never uses session.Session.bring_home except [Game.tell]
 
 fn play(seed: u64) {
   var game = Game(seed), input = io.stdin()

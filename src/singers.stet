@@ -5,7 +5,8 @@ import ./deeds { Deed }
 import ./listen
 import ./mood { Barb, Feeling }
 import ./song {
-  Gossip, Manner, Meaning, Song, Tease, Verse, betrays, gossip_of, has_source, is_reply, was_sung,
+  Gossip, Manner, Meaning, Song, Tease, Verse, betrays, gives_back, gossip_of, has_source, is_reply,
+  was_sung,
 }
 import ./village { Person, Tale, Village, leader, neighbors }
 
@@ -94,14 +95,19 @@ pub fn sing(edit song: Song, singer: Person, meaning: Meaning, edit rng: random.
   })
 }
 
-// Returns the opening line, as a verse of the neighbor who has gone longest without one, and
-// wouldn't shame a friend by it.
-pub fn reprise(song: Song) -> Verse {
+// The opening line is sung again, by the neighbor who has gone longest without a verse and wouldn't
+// shame a friend by it.
+pub fn sing_reprise(edit song: Song) {
+  proved require song.waiting.is_empty()
+  claim song.verses.last() is some(verse)
+    and song.follows_from(old song, verse)
+    and gives_back(verse, song.verses[0])
+
   opening = song.verses[0]
   free = neighbors.filter(person => not would_shame_friend(person, opening, song.village))
   singer = free.min_by(person => song.last_sang(person)) else panic("Ishbel keeps to herself")
   teases = opening.teases.filter(gossip => gossip.about != singer)
-  Verse { singer, words: opening.words, teases }
+  song.sing(Verse { singer, words: opening.words, teases })
 }
 
 // She would sing every word of the verse, so a sore tale counts even if it wasn't what was heard.
@@ -116,6 +122,9 @@ fn would_shame_friend(singer: Person, verse: Verse, village: Village) -> Bool {
 // Chooses her answer when the opening line comes round again. She doesn't take back a confession,
 // and she makes no new one.
 pub fn last_answer(song: Song, gossip: Gossip) -> Meaning {
+  claim is_reply(result, gossip) and teased_by(result) is none
+  claim if song.due()?.gossip == gossip { may_sing(gossip.about, result, song) }
+
   if gossip.deed is some(deed) and song.has_owned(gossip.about, deed) { return :confess(deed) }
   if gossip.is_cruel { :protest(gossip) } else { :deny(gossip) }
 }
