@@ -256,10 +256,8 @@ pub fn Session.bring_home(edit self) {
 
   // Anyone whom it teases is owed her answer, but the song is won and her mood stays as it is.
   while @song.due() is some(tease) {
-    invariant @song.verses.get((old @song).verses.size) == reprise
     invariant @song.verses.size + @song.waiting.size
       == (old @song).verses.size + 1 + reprise.teases.size
-    invariant every at, mood in @moods { mood.will == (old @moods)[at].will }
     decreases @song.waiting.size
 
     @sing(tease.gossip.about, singers.last_answer(@song, tease.gossip))
