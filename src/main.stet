@@ -18,6 +18,7 @@ Options is cli.Cli { seed as "--seed N" }
 claim never uses song.Song.sing except [singers.sing, session.Session.lead, singers.sing_reprise]
 
 // The opening line comes back only as a game ends.
+claim never uses singers.sing_reprise except [session.Session.bring_home]
 claim never uses session.Session.bring_home except [Game.tell]
 
 fn play(seed: u64) {
