@@ -42,6 +42,8 @@ pub const help = """
   tells the sore tale first. Only a line that praises both ends it, as in "Morag
   and Una are kind". You can still win, but they'll go home not speaking.
 
+  When you've won, a neighbor sings your first line again, to bring the song home.
+
     /who   shows the table, what you know or have heard, and how they all feel
     /hint  suggests a line that fits, which may ask a question or make peace
     /pass  lets the next woman lead a verse
