@@ -107,6 +107,8 @@ pub fn sing_reprise(edit song: Song) {
   free = neighbors.filter(person => not would_shame_friend(person, opening, song.village))
   singer = free.min_by(person => song.last_sang(person)) else panic("Ishbel keeps to herself")
   teases = opening.teases.filter(gossip => gossip.about != singer)
+
+  // allow(slow-guard): it's counted like any other verse, and only once in a song.
   song.sing(Verse { singer, words: opening.words, teases })
 }
 
