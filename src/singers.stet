@@ -8,7 +8,7 @@ import ./song {
   Gossip, Manner, Meaning, Song, Tease, Verse, betrays, gives_back, gossip_of, has_source, is_reply,
   was_sung,
 }
-import ./village { Person, Tale, Village, leader, neighbors }
+import ./village { Person, Tale, Village, friend, leader, neighbors }
 
 pub spec fn may_sing(singer: Person, meaning: Meaning, song: Song) -> Bool {
   has_source(singer, meaning, song.village, song.verses)
@@ -115,6 +115,7 @@ pub fn sing_reprise(edit song: Song) {
 // She would sing every word of the verse, so a sore tale counts even if it wasn't what was heard.
 fn would_shame_friend(singer: Person, verse: Verse, village: Village) -> Bool {
   verse.teases.any(gossip => {
+    if friend(singer) != gossip.about { return false }
     village.is_kept_quiet(singer, gossip.about, gossip.deed)
       or listen.deeds_touched_on(verse.words, gossip.about)
         .any(deed => village.is_kept_quiet(singer, gossip.about, deed))
