@@ -1,12 +1,7 @@
 # Notes
 
 ## Open questions about the spec
-1. **Should a first line that teases be brought home at all?** The ticket doesn't say what happens
-   to one such as "Morag has a sweetheart, O". From a neighbor's mouth it teases Morag again, and
-   rules 4 and 7 outrank the ticket. So it's brought home, but Morag answers it before the status,
-   and Effie is passed over as its singer if it's Morag's sore tale. The cost is that such a song
-   ends on that answer, and not on the first line. The other ways are to leave it without a
-   homecoming, or to change rules 4 and 7 so that a line that's given back teases nobody.
+None.
 
 ## Rules that must always hold
 1. Every verse, mine or a neighbor's, has as many beats as my opening line.
@@ -38,7 +33,7 @@
 - Those who are teased answer in the order that they were named. Until then, the leader can't name
   them even in praise. Praise isn't a tease, and is acknowledged at once.
 - A neighbor may answer banter by owning up to a harmless tale of her own. One who is weary of a
-  tale, or hasn't had her rest, waves it away and teases nobody.
+  tale, or hasn't had her rest, waves it away and teases nobody, but for the sore tale below.
 - A diversion is two verses: a brush-off, and then a tease of someone else. A witness may challenge
   the denial of a harmless true tale. A round has at most two diversions and challenges.
 - Neighbors never make things up. They repeat hearsay by throwing back one word of it, only once,
@@ -49,6 +44,8 @@
   she's had her rest. Ishbel is also put off by a made-up tale. Praise does nothing within three
   rounds of the last.
 - A sore tale that's sung of a merry woman is confessed, and cheers everyone.
+- A sore tale outranks a woman's want of rest: she's stung and may divert, or confesses if she's
+  merry.
 - The leader's confession of a fresh tale cheers everyone, and her denial annoys the witness. Any
   other line of the right length also counts as her answer. A yes or a no about a neighbor ("Una
   never sleeps") is neither a confession nor a denial.

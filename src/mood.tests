@@ -14,6 +14,14 @@ test "a sore tale stings, unless she's been made merry first" {
   expect mood.feeling_about(tale(true), 2) == :unburdened
 }
 
+test "a sore tale outranks her want of rest" {
+  var mood = Mood(:effie)
+  _ = mood.take_tease(:banter, 1)
+  expect mood.wants_rest(2) and mood.feeling_about(tale(true), 2) == :stung
+  mood.shift(1)
+  expect mood.feeling_about(tale(true), 2) == :unburdened
+}
+
 test "Effie wants two rounds to herself, and Morag none" {
   var effie = Mood(:effie), morag = Mood(:morag)
   _ = effie.take_tease(:banter, 1)
