@@ -668,3 +668,43 @@ test "a song keeps the rules when it's brought home, whatever its first line say
 
   expect won >= 5
 }
+
+// Plays a new game whose opening line is the first of these, and keeps what the last one printed.
+fn heard_last(seed: u32, lines: [Str]) -> Play {
+  var play = Play { game: Game(seed), length: 7 }
+  play.enter("Hi ro")
+  for line in lines {
+    play.printed = []
+    play.enter(line)
+  }
+
+  play
+}
+
+const amends_made = "Morag quiet, Effie quiet, Ishbel willing, Kirsty willing, Una willing"
+
+test "praise makes amends, though it has a word of her sore tale" {
+  play = heard_last(7, ["Effie is a hag, O", "Bonnie Effie, my love"])
+  expect play.has_printed("(Effie glows.)") and play.printed.has(amends_made)
+}
+
+test "praise doesn't offend Ishbel as a made-up tale" {
+  play = heard_last(7, ["Ishbel is a bonnie cook"])
+  expect play.has_printed("(Ishbel glows.)") and play.has_printed("Ishbel merry")
+}
+
+test "a tale in the game's own words still stings, and so does a cruel word beside a kind one" {
+  expect heard_last(7, ["Kirsty poached the laird's best fish"]).has_printed("(Kirsty reddens")
+  expect heard_last(7, ["Bonnie Effie is a hag"]).has_printed("(Effie goes white")
+}
+
+// Returns what follows a line that's sung while Una bears Morag a grudge.
+fn during_grudge(line: Str) -> Play {
+  heard_last(7, ["Thump the cloth and pass it on", "Morag, what of Una, then?", line])
+}
+
+test "praise of both ends a grudge, though it has a tale's word" {
+  play = during_grudge("Kind Morag, kind Una, love")
+  expect play.has_printed("(Morag glows.)") and play.has_printed("(Una glows.)")
+  expect play.has_printed("Una lets go of her grudge") and not play.has_printed("Grudges:")
+}
