@@ -1,5 +1,6 @@
 import random
 import ./compose
+import ./meter { Drafts }
 import ./village { neighbors }
 
 fn tease(about: Person, deed: Deed?, word: Text?) -> Heard {
@@ -58,6 +59,31 @@ test "a tale in the neighbors' own words is understood" {
   for length in compose.min_beats..=20 {
     heard = hear(compose.words_for(:tell(:effie, deed), length, "", edit rng))
     expect heard.teases.map(gossip => (gossip.about, gossip.deed)) == [(:effie, some(deed))]
+  }
+}
+
+fn tales_in(line: Str) -> List<(Person, Deed?)> {
+  hear(line).teases.map(gossip => (gossip.about, gossip.deed))
+}
+
+test "a tale, worded in any way that /who or /hint can give it, is heard as that tale" {
+  deed = each(Deed.all)
+  var lines = compose.drafts(:tell(:effie, deed), Drafts(1000, "")).drafts.map(draft => draft.words)
+  for phrase in deed.phrases() {
+    lines.push("Effie, you {deeds.reworded(phrase, "your")}")
+    lines.push("Effie and I {phrase}")
+    lines.push("Aye, I {deeds.reworded(phrase, "my")}, Effie")
+  }
+
+  for line in lines {
+    expect (line, tales_in(line)) == (line, [(:effie, some(deed))])
+  }
+}
+
+test "a kind word outside a tale's own wording is praise, even one that's inside it too" {
+  phrase = each(each(Deed.all).phrases())
+  for line in ["Bonnie Effie {phrase}", "Effie {phrase}, the best", "Effie {phrase}, I love her"] {
+    expect (line, hear(line)) == (line, Heard { praised: [:effie] })
   }
 }
 
