@@ -14,6 +14,7 @@ None.
 6. A line that the table can't sing costs me nothing: I just try again.
 7. No neighbor ever teases her friend with that friend's sore tale.
 8. /who shows only true tales that I knew or have heard sung.
+9. A tale, worded as /who or /hint gives it, is heard as that tale.
 
 ## Other rules that a player would notice
 - The opening line is the first verse, and may tease or ask. It needs at least five beats, the

@@ -147,12 +147,8 @@ fn said_of(person: Person, said: [Remark]) -> List<Phrase> {
 fn tone(phrases: [Phrase]) -> Tone? {
   meant = phrases.flat_map(without_negated)
   if meant.first_where(word => vocabulary.is_cruel(word)) is some(word) { return :cruel(word) }
-  if meant.any(word => vocabulary.is_high_praise(word)) or phrases.any(declares_love) {
-    return :kind
-  }
-
+  if phrases.any(has_kind_word) { return :kind }
   if likeliest_deed(phrases.join([])) is some((deed, word)) { return :tale(deed, word) }
-  if meant.any(word => vocabulary.is_kind(word)) { return :kind }
   none
 }
 
@@ -170,16 +166,34 @@ fn without_negated(phrase: Phrase) -> List<Text> {
   meant
 }
 
-fn declares_love(phrase: Phrase) -> Bool {
+fn has_kind_word(phrase: Phrase) -> Bool {
   for at, word in phrase {
-    if word == "love"
-        and phrase[..at].last_items(2).any(other => other == "i" or other == "we")
-        and not is_negated(phrase, at) {
+    if (vocabulary.is_kind(word) or declares_love(phrase, at))
+        and not is_negated(phrase, at)
+        and not is_in_tale(phrase, at) {
       return true
     }
   }
 
   false
+}
+
+fn declares_love(phrase: Phrase, at: Int) -> Bool {
+  phrase[at] == "love" and phrase[..at].last_items(2).any(word => word == "i" or word == "we")
+}
+
+// They have no spaces, so that one still matches when a hyphen has split a word ("Sun-day best").
+const tale_wordings: List<Text> =
+  Deed.all.flat_map(deed => deed.phrases().map(phrase => phrase.lower_ascii().replace(" ", "")))
+
+// Whether the word is inside the game's own wording of a tale, as in "poached the laird's best
+// fish".
+fn is_in_tale(phrase: Phrase, at: Int) -> Bool {
+  tale_wordings.any(tale => {
+    tale.cut_text(phrase[at]) is (front, some(back))
+      and phrase[..at].last_items(front.size).join("").ends_with(front)
+      and phrase[at + 1..].first_items(back.size).join("").starts_with(back)
+  })
 }
 
 // Returns the deed with the most cues, or the earliest of those, and the last of its cues, which

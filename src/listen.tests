@@ -10,7 +10,8 @@ fn tease(about: Person, deed: Deed?, word: Text?) -> Heard {
 expect hear("The wind is high on the hill") == Heard {}
 expect hear("Morag's fond of a dram") == tease(:morag, :whisky, "dram")
 expect hear("Who was DANCING? Mòrag was!") == tease(:morag, :dance, "dancing")
-expect hear("Effie kissed a handsome lad") == tease(:effie, :kiss, "lad")
+expect hear("Effie kissed a handsome lad") == Heard { praised: [:effie] }
+expect hear("Effie kissed a sailor lad") == tease(:effie, :kiss, "lad")
 expect hear("Una keeps a herring in there") == tease(:una, none, "herring")
 expect hear("Una, Una, oh Una") == tease(:una, none, none)
 expect hear("Kirsty is not so fair") == tease(:kirsty, none, "fair")
@@ -79,6 +80,9 @@ test "a tale, worded in any way that /who or /hint can give it, is heard as that
     expect (line, tales_in(line)) == (line, [(:effie, some(deed))])
   }
 }
+
+expect hear("Una tum-bled in the bog in Sun-day best") == tease(:una, :bog, "bog")
+expect hear("Una poached the best fish") == Heard { praised: [:una] }
 
 test "a kind word outside a tale's own wording is praise, even one that's inside it too" {
   phrase = each(each(Deed.all).phrases())

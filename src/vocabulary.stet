@@ -32,19 +32,12 @@ pub fn is_cruel(word: Str) -> Bool {
   )
 }
 
-// These make a line praise even if it touches on a deed, as in "Una bakes the finest bread".
-pub fn is_high_praise(word: Str) -> Bool {
-  has_word(
-    "finest fairest kindest sweetest bonniest loveliest dearest bless sorry forgive thank thanks",
-    word,
-  )
-}
-
 const kind_words = """
   kind kinder kindly kindness bonnie bonny fair fairer sweet sweeter sweetly lovely dear darling
   gentle clever wise wisest fine finer brave bravest strong strongest good best friend beautiful
   beauty pretty handsome bright warm gold golden treasure jewel angel grace graceful generous
   steady nimble skilful skillful queen star joy pride praise wonderful great smile smiles
+  finest fairest kindest sweetest bonniest loveliest dearest bless sorry forgive thank thanks
   """
 
 pub fn is_kind(word: Str) -> Bool { has_word(kind_words, word) }
@@ -61,10 +54,7 @@ pub fn is_but(word: Str) -> Bool { has_word("but while though", word) }
 
 // Whether a word makes more than banter of a remark.
 pub fn sets_tone(word: Str) -> Bool {
-  is_cruel(word)
-    or is_high_praise(word)
-    or is_kind(word)
-    or Deed.all.any(deed => is_cue(word, deed))
+  is_cruel(word) or is_kind(word) or Deed.all.any(deed => is_cue(word, deed))
 }
 
 pub fn is_key_word(word: Str) -> Bool { sets_tone(word) or is_yes(word) or is_no(word) }

@@ -1,16 +1,10 @@
 // These tests run through the whole vocabulary, and ask what the table makes of each word.
 import ./listen { Heard }
 
-fn every_kind_word() -> List<Str> {
-  kind_words.words().list()
-    + "finest fairest kindest sweetest bonniest loveliest dearest bless sorry forgive thank thanks".words()
-      .list()
-}
-
 test "any kind word beside any word of a tale is praise, unless it's undone or beside a cruel one" {
   deed = each(Deed.all)
   for cue in cues(deed).words() {
-    for kind in every_kind_word() {
+    for kind in kind_words.words() {
       for line in ["{kind} Una, {cue}", "Una {cue} {kind}", "{kind}, Una {cue}"] {
         expect (line, listen.hear(line)) == (line, Heard { praised: [:una] })
       }
