@@ -708,3 +708,33 @@ test "praise of both ends a grudge, though it has a tale's word" {
   expect play.has_printed("(Morag glows.)") and play.has_printed("(Una glows.)")
   expect play.has_printed("Una lets go of her grudge") and not play.has_printed("Grudges:")
 }
+
+test "an insult in the next sentence isn't for the woman who was praised" {
+  play = heard_last(7, ["Morag is kind. You hag, Una!"])
+  expect play.has_printed("(Morag glows.)") and play.has_printed("(Una goes white")
+  expect play.printed.has(
+    "Morag merry, Effie willing, Ishbel willing, Kirsty willing, Una flagging"
+  )
+}
+
+test "a blessing in the next sentence isn't for the woman who was teased, and ends no grudge" {
+  play = during_grudge("Morag snores. Bless you, Una")
+  expect play.has_printed("(Una glows.)") and play.has_printed("(Morag grins")
+  expect play.printed.has("Grudges: Una against Morag")
+}
+
+test "what the leader says of herself isn't for the woman whom she goes on to tease" {
+  line = each("I'm a fool, but Una snores", "I wrote love notes, Una snores")
+  expect heard_last(7, [line]).has_printed("(Una can hardly sing for laughing.)")
+}
+
+test "an apology or a declaration of love still reaches her" {
+  expect heard_last(7, ["I'm sorry, Effie, my love"]).has_printed("(Effie glows.)")
+  expect heard_last(7, ["I love you, Morag, my lass"]).has_printed("(Morag glows.)")
+}
+
+test "a sentence that only adds a name shares the tale before it" {
+  opening = heard_last(7, ["Morag snores. Una too"]).session().song.verses[0]
+  expect opening.teases.map(gossip => (gossip.about, gossip.deed))
+    == [(:morag, some(:snore)), (:una, some(:snore))]
+}
