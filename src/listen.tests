@@ -198,6 +198,98 @@ test "women who are named together share a remark, and nobody else's" {
   }
 }
 
+// Each is a whole sentence, whose words may come before its subject and a pause.
+const sentences: List<Str> = sayings + [
+  "You hag, *",
+  "Bless you, *",
+  "Not you, *",
+  "Hush, *, my lass",
+  "In the bog, * lost her shoe",
+  "In the bog, * snores",
+  "I'm sorry, *, my love",
+  "*'s lad's here",
+  "*, you fool",
+]
+
+test "a sentence about one woman makes no difference to what's heard of another" {
+  first = each(sentences + ["*"]).replace("*", each("Morag", "Mairi", "Morag and Effie"))
+  for sentence in sentences {
+    second = sentence.replace("*", "Una")
+    for end in [". ", "! ", "? ", "... ", "?!"] {
+      for line in [first + end + second, first + end + second + end + "Bonnie Kirsty"] {
+        heard = hear(line)
+        others = Heard { ..heard, praised: heard.praised.filter(person => person != :kirsty) }
+        expect (line, together(others, Heard {})) == (line, together(hear(first), hear(second)))
+      }
+    }
+  }
+}
+
+test "a name with no words of its own shares the sentence before, or a nameless one after" {
+  shared = each("rode a goat", "talk to hens", "are fools", "are kind")
+  for (line, same) in [
+    ("Morag {shared}. Una too", "Morag and Una {shared}"),
+    ("Morag {shared}! Oh, and Una!", "Morag and Una {shared}"),
+    ("Morag {shared}. Una too, but Effie hums", "Morag and Una {shared}, but Effie hums"),
+    ("Morag {shared}, and Una. Effie hums", "Morag and Una {shared}, but Effie hums"),
+    ("Morag! Una! You {shared}", "Morag and Una {shared}"),
+  ] {
+    expect (line, hear(line)) == (line, hear(same))
+  }
+}
+
+test "what the leader first says of herself makes no difference to a woman with words of her own" {
+  own = each(
+    "I'm a fool",
+    "I am kind",
+    "Aye, I’m the finest",
+    "I rode a goat",
+    "I love a dram",
+    "I'm not sorry",
+    "I'm not your friend",
+    "You know I'm a fool for you",
+    "I've been a fool and a hag",
+    "I'm kind and bonnie",
+    "I'm old, ugly and stupid",
+  )
+  for saying in sayings {
+    hers = saying.replace("*", "Una")
+    for link in [", ", ". ", " and ", " but ", ", while "] {
+      expect (own + link + hers, hear(own + link + hers)) == (own + link + hers, hear(hers))
+    }
+
+    expect hear("Morag hums. {own}, but {hers}") == hear("Morag hums. {hers}")
+  }
+}
+
+test "an apology, thanks or love reaches her, and so does whatever is said to her" {
+  hers = each("Una, my lass", "Una, my love", "but Una snores")
+  for kind in [
+    "I'm sorry",
+    "I'm sorry I was a fool",
+    "I'm a fool, forgive me",
+    "I thank you",
+    "I give thanks",
+    "I bless you",
+    "I love you",
+    "I dearly love thee",
+    "I know we love her",
+    "I can't deny you're kind",
+    "I like your bonnie face",
+    "I'm here, my darling",
+  ] {
+    expect (kind, hear("{kind}, {hers}")) == (kind, Heard { praised: [:una] })
+  }
+
+  for cruel in ["I think you're a hag", "I swear, you hag", "I know she's a hag"] {
+    expect hear("{cruel}, {hers}") == hear("Una is a hag")
+  }
+}
+
+expect hear("Aye, I rode a goat, Ishbel") == tease(:ishbel, :goat, "goat")
+expect hear("I'm a fool, Una, but Una snores") == tease(:una, :snore, "snores")
+expect hear("I think Una is a hag") == hear("Una is a hag")
+expect hear("Goat? Una! Una snores") == tease(:una, :snore, "snores")
 expect hear("Goat? No! Una snores") == tease(:una, :snore, "snores")
 expect hear("In the bog, Una lost her shoe") == tease(:una, :bog, "bog")
 expect hear("Sorry, Una, for the goat") == Heard { praised: [:una] }
