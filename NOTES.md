@@ -28,7 +28,11 @@ None.
 - A name is heard in any case and with any accents, split by hyphens ("Mo-rag"), or with an
   apostrophe for one inner letter ("Ishb'l"). The pieces of a longer word ("un-a-ware") aren't one.
 - Each woman who is named, Mairi included, gets her own part of the line. Names with nothing said
-  between them share one ("Morag and Una snore", "Morag snores, and Una too").
+  between them share one ("Morag and Una snore", "Morag snores, and Una too"), even across
+  sentences ("Morag snores. Una too").
+- What the leader first says of herself runs from an "I" as far as a "you", "your", "she" or "her",
+  or else to the phrase with the woman's name. A blessing reaches the woman as an apology does, and
+  so does a kind phrase that stands alone after a pause ("I'm here, my darling, Effie, my love").
 - "No", "not" or "never" undoes a kind or cruel word among the next two, unless a pause such as a
   comma comes first.
 - Those who are teased answer in the order that they were named. Until then, the leader can't name

@@ -98,7 +98,7 @@ fn about_herself(phrase: Phrase) -> List<Text> {
   for word in phrase {
     (stem, _) = word.cut('\'')
     if stem == "she" or neighbor_called(word) is not none { is_own = false }
-    if stem == "i" { is_own = true }
+    if vocabulary.is_i(word) { is_own = true }
     if is_own { own.push(word) }
   }
 
@@ -135,13 +135,52 @@ pub fn deeds_touched_on(line: Str, person: Person) -> List<Deed> {
 }
 
 fn said_of(person: Person, said: [Remark]) -> List<Phrase> {
-  own = said.filter(remark => remark.about.has(person)).flat_map(remark => remark.phrases)
-  [opening, first, ..] = said else return own
-  if not opening.about.is_empty() or not first.about.has(person) { return own }
+  hers = said.filter(remark => remark.about.has(person))
+  own = hers.flat_map(remark => remark.phrases)
+  if hers.all(remark => remark.preamble.is_empty()) { return own }
 
-  // The words before her name are hers too. But in "Goat? Una snores", the goat is an old tale.
-  if tone(own) is none { return opening.phrases + own }
-  opening.phrases.filter(phrase => tone([phrase]) is not some(:tale(_, _))) + own
+  // The words before her name are hers too. But the fool isn't in "I'm a fool, but Una snores", and
+  // in "Goat? Una snores" the goat is an old tale.
+  (has_words, has_tone) = (remarks.says_something(own), tone(own) is not none)
+  hers.flat_map(remark => {
+    preamble = if has_words { without_self_talk(remark.preamble) } else { remark.preamble }
+    preamble.filter(phrase => not (has_tone and tone([phrase]) is some(:tale(_, _))))
+      + remark.phrases
+  })
+}
+
+// Blanks out what the leader says of herself, from an "I" as far as a "you" or a "she". A blank
+// keeps the word's place, so that a "not" reaches no further than it did.
+fn without_self_talk(phrases: [Phrase]) -> List<Phrase> {
+  var kept = List<Phrase>(), is_own = false
+  for phrase in phrases {
+    var words = copy phrase
+    is_kept = is_endearment(phrase)
+    for at, word in phrase {
+      if vocabulary.is_i(word) { is_own = true }
+      if vocabulary.is_you_or_she(word) { is_own = false }
+      if is_own and remarks.is_telling(word) and not (is_kept or reaches_out(phrase, at)) {
+        words[at] = ""
+      }
+    }
+
+    kept.push(words)
+  }
+
+  kept
+}
+
+// Whether it's a kind phrase that stands alone, as "my darling" does and "and bonnie" doesn't.
+fn is_endearment(phrase: Phrase) -> Bool {
+  not phrase.any(word => vocabulary.is_i(word) or word == "and" or vocabulary.is_but(word))
+    and tone([phrase]) is some(:kind)
+}
+
+// Whether the word makes an apology, thanks or "I love you".
+fn reaches_out(phrase: Phrase, at: Int) -> Bool {
+  vocabulary.is_courtesy(phrase[at])
+    or (declares_love(phrase, at)
+      and phrase[at + 1..].first_items(3).any(word => vocabulary.is_you_or_she(word)))
 }
 
 fn tone(phrases: [Phrase]) -> Tone? {

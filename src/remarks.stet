@@ -4,14 +4,20 @@ import ./vocabulary
 import ./wording { Phrase }
 
 // Something that's said of one woman, or of several together.
-pub data Remark { about: List<Person> = [], phrases: List<Phrase> = [] }
+pub data Remark {
+  about: List<Person> = [],
+  // What leads up to the phrase with the first name, as in "You hag, Una".
+  preamble: List<Phrase> = [],
+  phrases: List<Phrase> = [],
+}
 
-// Splits a line into remarks. The first holds any phrases that come before the one with the first
-// name, and may be about nobody.
+// Splits a line into remarks. A line that names nobody is one remark, about nobody.
 pub fn split(line: Str) -> List<Remark> {
   var remarks = List<Remark>()
-  for remark in take gathered(wording.phrases(line).flat_map(parts)) {
-    if remarks.is_empty() or not remark.is_afterthought() {
+  for remark in take gathered(wording.sentences(line).map(sentence => sentence.flat_map(parts))) {
+    if remarks.last() is some(last) and last.about.is_empty() {
+      remarks[remarks.size - 1] = Remark { ..remark, preamble: last.phrases }
+    } else if remarks.is_empty() or says_something(remark.phrases) {
       remarks.push(remark)
     } else {
       remarks[remarks.size - 1].add(remark)
@@ -26,10 +32,13 @@ fn Remark.add(edit self, other: Remark) {
   @phrases.extend(other.phrases)
 }
 
-// In "Morag snores, and Una too", Una's words say nothing but that she shares the last remark.
-fn Remark.is_afterthought(self) -> Bool {
-  not @phrases.any(phrase => phrase.any(word => is_big(word) or vocabulary.is_not(word)))
+// In "Morag snores, and Una too", Una's words say nothing, and so she shares the last remark.
+pub fn says_something(phrases: [Phrase]) -> Bool {
+  phrases.any(phrase => phrase.any(word => is_telling(word) or vocabulary.is_not(word)))
 }
+
+// Whether a word can be what the table hears of a woman. Even a small one may, such as "lad's".
+pub fn is_telling(word: Str) -> Bool { is_big(word) or vocabulary.sets_tone(word) }
 
 // Whether a word says something, and could be thrown back as a question.
 pub fn is_big(word: Str) -> Bool { not vocabulary.is_small(word) and not is_name(word) }
@@ -54,21 +63,37 @@ fn parts(phrase: Phrase) -> List<Phrase> {
 }
 
 // A name starts a remark, unless the last is still to say something, as in "Morag and Una snore".
-fn gathered(phrases: [Phrase]) -> List<Remark> {
+// Phrases that lead up to a name are gathered as a remark about nobody.
+fn gathered(sentences: [List<Phrase>]) -> List<Remark> {
   var remarks: List<Remark> = [Remark {}], is_complete = true
-  for phrase in phrases {
-    about = phrase.filter_map(word => Person.from_name(word))
-    if phrase.any(word => vocabulary.is_but(word)) { is_complete = true }
-    if is_complete and not about.is_empty() {
+  for sentence in sentences {
+    if turns_from(remarks[remarks.size - 1].about, sentence) {
       remarks.push(Remark {})
-      is_complete = false
+      is_complete = true
     }
 
-    remarks[remarks.size - 1].add(Remark { about, phrases: [phrase] })
-    if not is_complete { is_complete = completes_remark(phrase) }
+    for phrase in sentence {
+      about = names_in(phrase)
+      if phrase.any(word => vocabulary.is_but(word)) { is_complete = true }
+      if is_complete and not about.is_empty() {
+        remarks.push(Remark {})
+        is_complete = false
+      }
+
+      remarks[remarks.size - 1].add(Remark { about, phrases: [phrase] })
+      if not is_complete { is_complete = completes_remark(phrase) }
+    }
   }
 
   remarks
+}
+
+fn names_in(phrase: Phrase) -> List<Person> { phrase.filter_map(word => Person.from_name(word)) }
+
+// Whether a sentence says something of another woman than one of these.
+fn turns_from(earlier: [Person], sentence: [Phrase]) -> Bool {
+  sentence.flat_map(names_in).any(named => earlier.any(person => person != named))
+    and says_something(sentence)
 }
 
 // "Bonnie Morag" and "Morag hums" do, but "last night Morag" doesn't.

@@ -42,6 +42,16 @@ const kind_words = """
 
 pub fn is_kind(word: Str) -> Bool { has_word(kind_words, word) }
 
+// These kind words are meant for someone else, even after an "I".
+pub fn is_courtesy(word: Str) -> Bool { has_word("sorry forgive thank thanks bless", word) }
+
+// Each of these two takes in contractions, such as "I'm" and "you're".
+pub fn is_i(word: Str) -> Bool { word.cut('\'').0 == "i" }
+
+pub fn is_you_or_she(word: Str) -> Bool {
+  has_word("you your ye thee thou thy she her", word.cut('\'').0)
+}
+
 pub fn is_yes(word: Str) -> Bool { has_word("aye ay yes true did confess admit guilty", word) }
 
 pub fn is_no(word: Str) -> Bool { is_not(word) or has_word("nay lie lies false deny", word) }

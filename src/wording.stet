@@ -15,6 +15,10 @@ pub fn phrases(line: Str) -> List<Phrase> {
   unicode.split_where(dashed, c => pauses.chars.any(pause => pause == c)).map(words)
 }
 
+pub fn sentences(line: Str) -> List<List<Phrase>> {
+  unicode.split_where(line, c => c is '.' | '!' | '?').map(phrases)
+}
+
 // Whether this is the woman's name and no more, as "Mo-rag" is and "Morag's" isn't.
 pub fn is_just_name(text: Str, person: Person) -> Bool {
   letters = beats.without_accents(beats.words(text).join("")).replace("'", "")
