@@ -738,3 +738,22 @@ test "a sentence that only adds a name shares the tale before it" {
   expect opening.teases.map(gossip => (gossip.about, gossip.deed))
     == [(:morag, some(:snore)), (:una, some(:snore))]
 }
+
+test "praise with an apostrophe in it makes amends" {
+  play = heard_last(7, ["Effie is a hag, O", "Effie is so gen'rous"])
+  expect play.has_printed("(Effie glows.)") and play.printed.has(amends_made)
+}
+
+test "a sore tale with an apostrophe in it stings, in the beats that it always had" {
+  (seed, line) =
+    each<(u32, Str)>((7, "Effie kiss'd him on the shore"), (682, "Effie's been out kissin', O"))
+  play = heard_last(seed, [line])
+  expect play.has_printed("(Effie reddens") and play.has_printed("Effie flagging")
+  expect play.session().song.beats == 7
+}
+
+test "a friend doesn't repeat a sore tale that had an apostrophe in it" {
+  play = following_hints(each(682, 237), "Effie's been out kissin', O", "Hi ro")
+  morags = play.printed.filter(line => line.starts_with("  Morag "))
+  expect morags.filter(line => line.lower_ascii().contains("kiss")) == []
+}
