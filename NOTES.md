@@ -1,7 +1,10 @@
 # Notes
 
 ## Open questions about the spec
-None.
+1. **Is "sea's" the key word "seals" with an apostrophe for its "l"?** By the letter of rule 10 it
+   is, and then "Effie, the sea's rough" could sting her. I took an everyday word that ends in "'s"
+   to have no letter dropped, so "sea's", "sun's", "burn's" and a few more are heard as they were.
+   And "ha's" could be "hats" or "hags", so it's heard the milder way.
 
 ## Rules that must always hold
 1. Every verse, mine or a neighbor's, has as many beats as my opening line.
@@ -15,6 +18,8 @@ None.
 7. No neighbor ever teases her friend with that friend's sore tale.
 8. /who shows only true tales that I knew or have heard sung.
 9. A tale, worded as /who or /hint gives it, is heard as that tale.
+10. An apostrophe for one inner letter of a key word, or for the "g" of "-ing", never changes my
+    meaning.
 
 ## Other rules that a player would notice
 - The opening line is the first verse, and may tease or ask. It needs at least five beats, the
@@ -27,6 +32,7 @@ None.
   ignored.
 - A name is heard in any case and with any accents, split by hyphens ("Mo-rag"), or with an
   apostrophe for one inner letter ("Ishb'l"). The pieces of a longer word ("un-a-ware") aren't one.
+- A key word that was shortened by an apostrophe is thrown back in full ("Kissing?").
 - Each woman who is named, Mairi included, gets her own part of the line. Names with nothing said
   between them share one ("Morag and Una snore", "Morag snores, and Una too"), even across
   sentences ("Morag snores. Una too").

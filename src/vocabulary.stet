@@ -25,12 +25,10 @@ table cues(deed: Deed) -> Str {
 
 pub fn is_cue(word: Str, deed: Deed) -> Bool { has_form(cues(deed), word) }
 
-pub fn is_cruel(word: Str) -> Bool {
-  has_form(
-    "ugly stupid hag witch fool idiot stink stank filthy liar slut whore bitch useless",
-    word,
-  )
-}
+const cruel_words =
+  "ugly stupid hag witch fool idiot stink stank filthy liar slut whore bitch useless"
+
+pub fn is_cruel(word: Str) -> Bool { has_form(cruel_words, word) }
 
 const kind_words = """
   kind kinder kindly kindness bonnie bonny fair fairer sweet sweeter sweetly lovely dear darling
@@ -52,13 +50,15 @@ pub fn is_you_or_she(word: Str) -> Bool {
   has_word("you your ye thee thou thy she her", word.cut('\'').0)
 }
 
-pub fn is_yes(word: Str) -> Bool { has_word("aye ay yes true did confess admit guilty", word) }
+const yes_words = "aye ay yes true did confess admit guilty"
+const no_words = "nay lie lies false deny"
+const not_words = "no not never ne'er"
 
-pub fn is_no(word: Str) -> Bool { is_not(word) or has_word("nay lie lies false deny", word) }
+pub fn is_yes(word: Str) -> Bool { has_word(yes_words, word) }
 
-pub fn is_not(word: Str) -> Bool {
-  has_word("no not never ne'er", word) or word.ends_with("n't")
-}
+pub fn is_no(word: Str) -> Bool { is_not(word) or has_word(no_words, word) }
+
+pub fn is_not(word: Str) -> Bool { has_word(not_words, word) or word.ends_with("n't") }
 
 pub fn is_but(word: Str) -> Bool { has_word("but while though", word) }
 
@@ -68,6 +68,52 @@ pub fn sets_tone(word: Str) -> Bool {
 }
 
 pub fn is_key_word(word: Str) -> Bool { sets_tone(word) or is_yes(word) or is_no(word) }
+
+// Returns the key word that this spells. It may have an apostrophe for one inner letter, and for
+// the "g" of "-ing".
+pub fn in_full(spelling: Str) -> Text? { full_spellings.get(spelling) }
+
+// These only look like key words with a letter dropped, such as "seals" and "peats".
+const everyday_words = "sea's sun's sin's pea's burn's coo's boa's lair's fiddle's bea's stan's"
+
+const full_spellings: Map<Text, Text> = by_spelling(key_words())
+
+// Where two words shorten alike, the later wins, so "ha's" is "hats" and not "hags".
+fn by_spelling(words: [Text]) -> Map<Text, Text> {
+  var spellings = Map<Text, Text>()
+  for word in words {
+    for short in elisions(word) { spellings[short] = word }
+    if word.ends_with("ing") {
+      clipped = word[..word.size - 1]
+      for short in elisions(clipped) + [clipped] { spellings["{short}'"] = word }
+    }
+  }
+
+  for word in words { spellings[word] = word }
+  for word in everyday_words.words() { _ = spellings.swap_remove(word) }
+  spellings
+}
+
+// Returns the word with an apostrophe for each of its inner letters in turn.
+fn elisions(word: Str) -> List<Text> {
+  var spellings = List<Text>()
+  for at in 1..word.size - 1 { spellings.push("{word[..at]}'{word[at + 1..]}") }
+  spellings
+}
+
+fn key_words() -> List<Text> {
+  forms(cruel_words)
+    + "{kind_words} {yes_words} {no_words} {not_words}".words().map(word => "{word}")
+    + Deed.all.flat_map(deed => forms(cues(deed)))
+}
+
+fn forms(list: Str) -> List<Text> {
+  list.words().list().flat_map(stem => {
+    front = stem.trim_suffix("e")
+    guesses: List<Text> = [stem, "{stem}s", "{stem}'s", "{front}es", "{front}ed", "{front}ing"]
+    guesses.filter(word => is_form_of(word, stem))
+  })
+}
 
 // Words that would be no use to throw back as a question.
 const small_words = """

@@ -18,11 +18,8 @@ test "any kind word beside any word of a tale is praise, unless it's undone or b
 
 // Tries every regular ending on every listed word, and keeps those that the table knows.
 fn every_key_word() -> List<Text> {
-  others = """
-    ugly stupid hag witch fool idiot stink stank filthy liar slut whore bitch useless
-    aye yes true did confess admit guilty not never nay lie lies false deny
-    """
-  listed = Deed.all.map(deed => "{cues(deed)}") + ["{kind_words}", "{others}"]
+  others = "{kind_words} {cruel_words} {yes_words} {no_words} {not_words}"
+  listed = Deed.all.map(deed => "{cues(deed)}") + [others]
   var found = List<Text>()
   for stem in listed.join(" ").words() {
     endings = if stem.ends_with("e") { "e es e's ed ing" } else { "s 's es ed ing" }
@@ -57,12 +54,14 @@ test "an apostrophe for an inner letter, or for the g of -ing, never changes wha
   line = each("*, Una", "I * you, Una, my lass", "Morag hums, Una *", "Una is not *", "Una '*'")
   for word in every_key_word() {
     for short in shortenings(word) {
-      // Two are spelled as a tale's word would be, and that's the milder way to hear them.
+      // "Ha's" could be "hats" or "hags", and can't mean both.
       if has_word(everyday, short) or short is "ha's" | "ha'ing" | "ha'in'" { continue }
       expect (short, meaning(line.replace("*", short))) == (short, meaning(line.replace("*", word)))
     }
   }
 }
+
+expect meaning("Una ha's") == meaning("Una hats")
 
 test "nor does it in capitals, as a curly apostrophe, or with a hyphen anywhere beside it" {
   word = each("generous", "serenading", "kissed", "stinking", "darling", "never")

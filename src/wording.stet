@@ -5,7 +5,8 @@ import ./beats
 import ./village { Person }
 import ./vocabulary
 
-// The words between two pauses. They're in lower case, and each name has its plain spelling.
+// The words between two pauses. They're in lower case, and each name and key word has its plain
+// spelling.
 pub type Phrase = List<Text>
 
 const pauses = ",.;:!?()–—…"
@@ -26,8 +27,30 @@ pub fn is_just_name(text: Str, person: Person) -> Bool {
 }
 
 fn words(line: Str) -> Phrase {
-  unicode.split_where(line, c => not (beats.is_in_word(c) or is_hyphen(c))).flat_map(unhyphenated)
+  unicode
+    .split_where(line, c => not (beats.is_in_word(c) or is_hyphen(c)))
+    .flat_map(word => unhyphenated(spelled_out(word)))
 }
+
+// Gives a key word back the letter that an apostrophe stands for, as in "gen'rous" or "a-kissin'".
+fn spelled_out(word: Str) -> Text {
+  if not word.chars.any(is_apostrophe) { return word }
+  pieces = unicode.split_where(word, is_hyphen)
+  key_word(pieces.join("")) else pieces.map(piece => key_word(piece) else piece).join("-")
+}
+
+fn key_word(short: Str) -> Text? {
+  [word] = beats.words(short) else return none
+
+  // An apostrophe at the end may be for a "g", or may only close a quotation.
+  if short.ends_with("'") or short.ends_with("’") {
+    return vocabulary.in_full("{word}'") else vocabulary.in_full(word)
+  }
+
+  vocabulary.in_full(word)
+}
+
+fn is_apostrophe(c: Char) -> Bool { c is '\'' | '’' }
 
 fn is_hyphen(c: Char) -> Bool { c is '-' | '\u{2010}' | '\u{2011}' }
 
