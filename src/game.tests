@@ -757,3 +757,19 @@ test "a friend doesn't repeat a sore tale that had an apostrophe in it" {
   morags = play.printed.filter(line => line.starts_with("  Morag "))
   expect morags.filter(line => line.lower_ascii().contains("kiss")) == []
 }
+
+test "a friend doesn't bring home a sore tale that was sung before the name" {
+  play = following_hints(218, "You stole a kiss, Effie, and hid a dram", "Hi ro")
+  ending = play.from_homecoming()
+  expect ending[1] == "  Una     You stole a kiss, Effie, and hid a dram"
+  expect ending[3].starts_with("  Effie ") and ending[5].starts_with("Cloth [")
+  expect play.has_printed("The cloth is done, in 48 verses")
+}
+
+test "a friend doesn't bring home a sore tale that was heard as praise" {
+  play = following_hints(7, "Effie stole a kiss, bless her", "Hi ro")
+  ending = play.from_homecoming()
+  expect ending[1] == "  Ishbel  Effie stole a kiss, bless her"
+  expect ending[3].starts_with("Cloth [")
+  expect play.has_printed("The cloth is done, in 48 verses")
+}
