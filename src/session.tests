@@ -514,6 +514,36 @@ test "praise, a question or the leader's own name is brought home with no reply"
   expect session.finishing_singers() == [:morag]
 }
 
+test "a friend is passed over for a word of the sore tale anywhere, in a line that names her friend" {
+  (friend, about) =
+    each<(Person, Person)>((:morag, :effie), (:effie, :morag), (:kirsty, :una), (:una, :kirsty))
+  form = each(
+    "You #, *, and rode the goat to town",
+    "Who #? *, and rode the goat to town",
+    "* #, bless her",
+    "* is a hag, and #",
+    "* never #",
+    "I #, but * hums",
+    "* hums. Ishbel #",
+    "*, has Ishbel heard that Mairi #?",
+  )
+  for (deed, name, is_passed_over) in [
+    ("ate the cake", about.called, true),
+    ("ate the puddin'", about.called, true),
+    ("ate the hens", about.called, false),
+    ("ate the cake", "Mairi", false),
+  ] {
+    line = form.replace("#", deed).replace("*", name)
+    village = Village { tales: [Tale { about, deed: :cake, is_sore: true, witnesses: [] }] }
+    var session = Session.open(village, "Hi ro", line, random.new(1))
+    for person in [friend] + neighbors.filter(other => other != friend) {
+      session.sing(person, :work)
+    }
+
+    expect (line, session.finishing_singers()[0] != friend) == (line, is_passed_over)
+  }
+}
+
 test "a woman is passed over just when the first line teases her friend with the sore tale" {
   (line, singer) = each<(Str, Person)>(
     ("Effie ate the cake", :ishbel),

@@ -5,10 +5,12 @@ import ./deeds { Deed }
 import ./listen
 import ./mood { Barb, Feeling }
 import ./song {
-  Gossip, Manner, Meaning, Song, Tease, Verse, betrays, gives_back, gossip_of, has_source, is_reply,
-  was_sung,
+  Gossip, Manner, Meaning, Song, Tease, Verse, are_friends, betrays, gives_back, gossip_of,
+  has_source, is_reply, was_sung,
 }
 import ./village { Person, Tale, Village, friend, leader, neighbors }
+import ./vocabulary
+import ./wording
 
 pub spec fn may_sing(singer: Person, meaning: Meaning, song: Song) -> Bool {
   has_source(singer, meaning, song.village, song.verses)
@@ -95,6 +97,18 @@ pub fn sing(edit song: Song, singer: Person, meaning: Meaning, edit rng: random.
   })
 }
 
+// The words name her friend, and have a key word of that friend's sore tale somewhere.
+spec fn airs_sore_tale(singer: Person, words: Str, village: Village) -> Bool {
+  any tale in village.tales {
+    tale.is_sore
+      and are_friends(singer, tale.about)
+      and listen.named(words).has(tale.about)
+      and any phrase in wording.phrases(words) {
+        any word in phrase { vocabulary.is_cue(word, tale.deed) }
+      }
+  }
+}
+
 // The opening line is sung again, by the neighbor who has gone longest without a verse and wouldn't
 // shame a friend by it.
 pub fn sing_reprise(edit song: Song) {
@@ -102,6 +116,10 @@ pub fn sing_reprise(edit song: Song) {
   claim song.verses.last() is some(verse)
     and song.follows_from(old song, verse)
     and gives_back(verse, song.verses[0])
+
+  // She doesn't sing her friend's sore tale, whatever the table made of the line.
+  claim song.verses.last() is some(verse)
+    and not airs_sore_tale(verse.singer, verse.words, song.village)
 
   opening = song.verses[0]
   free = neighbors.filter(person => not would_shame_friend(person, opening, song.village))

@@ -122,11 +122,14 @@ pub spec fn is_reply(meaning: Meaning, gossip: Gossip) -> Bool {
   }
 }
 
+pub spec fn are_friends(one: Person, other: Person) -> Bool {
+  (one, other) is (:morag, :effie) | (:effie, :morag) | (:kirsty, :una) | (:una, :kirsty)
+}
+
 pub spec fn betrays(singer: Person, gossip: Gossip, village: Village) -> Bool {
-  (singer, gossip.about) is (:morag, :effie) | (:effie, :morag) | (:kirsty, :una) | (:una, :kirsty)
-    and any tale in village.tales {
-      tale.is_sore and tale.about == gossip.about and gossip.deed == tale.deed
-    }
+  are_friends(singer, gossip.about) and any tale in village.tales {
+    tale.is_sore and tale.about == gossip.about and gossip.deed == tale.deed
+  }
 }
 
 pub spec fn teases_each_once(teases: [Gossip]) -> Bool {
