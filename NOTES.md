@@ -15,7 +15,7 @@
    anyone is still owed her answer.
 5. I win only if the cloth is done and everyone is still willing.
 6. A line that the table can't sing costs me nothing: I just try again.
-7. No neighbor ever teases her friend with that friend's sore tale.
+7. No neighbor sings her friend's sore tale, even when she brings my first line home.
 8. /who shows only true tales that I knew or have heard sung.
 9. A tale, worded as /who or /hint gives it, is heard as that tale.
 10. An apostrophe for one inner letter of a key word, or for the "g" of "-ing", never changes my
@@ -91,8 +91,8 @@
 - A song that's won is brought home, once, and no other song is: a neighbor sings the opening line
   again, word for word. The closing words count that verse, and it changes no mood or grudge.
 - Its singer is the one whose last verse is the earliest. One who hasn't sung comes first, and among
-  those the first in the status line. She's passed over if the line teases her friend and has a key
-  word of that friend's sore tale, even beside a cruel word or another tale.
+  those the first in the status line. She's passed over if the line names her friend and has a key
+  word of that friend's sore tale anywhere, however the line was heard.
 - The line that's brought home teases those whom it teased at first, but for its singer. Each
   answers in one verse, which is counted too, changes no mood and sets nothing off. She confesses a
   deed that she has already owned, and otherwise denies it. Praise or a question in the line gets

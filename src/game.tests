@@ -281,7 +281,7 @@ fn shames_friend(singer: Person, verse: Printed, village: Village) -> Bool {
   village.tales.any(tale => {
     [singer.called, tale.about.called].sorted().join(" ") is "Effie Morag" | "Kirsty Una"
       and tale.is_sore
-      and teased_in(verse).has(tale.about)
+      and verse.reading.named.has(tale.about)
       and verse.reading.deeds.has(tale.deed)
   })
 }

@@ -128,10 +128,9 @@ fn neighbor_called(word: Str) -> Person? {
   if person == leader { none } else { person }
 }
 
-// Returns every deed that her part of the line has a key word for, though a tease of her is heard
-// as one at most, and a cruel one as none.
-pub fn deeds_touched_on(line: Str, person: Person) -> List<Deed> {
-  last_cues(said_of(person, remarks.split(line)).join([])).keys()
+// Whether the line has a key word of this deed anywhere, however it's heard.
+pub fn touches_on(line: Str, deed: Deed) -> Bool {
+  wording.phrases(line).any(phrase => phrase.any(word => vocabulary.is_cue(word, deed)))
 }
 
 fn said_of(person: Person, said: [Remark]) -> List<Phrase> {

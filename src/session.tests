@@ -544,15 +544,15 @@ test "a friend is passed over for a word of the sore tale anywhere, in a line th
   }
 }
 
-test "a woman is passed over just when the first line teases her friend with the sore tale" {
+test "a woman is passed over just when the first line has her friend's name and sore tale" {
   (line, singer) = each<(Str, Person)>(
     ("Effie ate the cake", :ishbel),
     ("Effie the hag ate the cake", :ishbel),
     ("Effie rode a goat and ate the cake", :ishbel),
     ("Effie rode a goat", :morag),
     ("Effie is a hag", :morag),
-    ("Effie bakes the finest cake", :morag),
-    ("Effie rode a goat, Una ate the cake", :morag),
+    ("Effie bakes the finest cake", :ishbel),
+    ("Effie rode a goat, Una ate the cake", :ishbel),
   )
   var session = opened(line)
   for person in [Person.morag, :ishbel, :effie, :kirsty, :una] { session.sing(person, :work) }

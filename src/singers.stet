@@ -131,13 +131,15 @@ pub fn sing_reprise(edit song: Song) {
 }
 
 // She would sing every word of the verse, so a sore tale counts even if it wasn't what was heard.
+// What was heard is checked too, since the song's own rule goes by its record of the verse.
 fn would_shame_friend(singer: Person, verse: Verse, village: Village) -> Bool {
-  verse.teases.any(gossip => {
-    if friend(singer) != gossip.about { return false }
-    village.is_kept_quiet(singer, gossip.about, gossip.deed)
-      or listen.deeds_touched_on(verse.words, gossip.about)
-        .any(deed => village.is_kept_quiet(singer, gossip.about, deed))
-  })
+  verse.teases.any(gossip => village.is_kept_quiet(singer, gossip.about, gossip.deed))
+    or village.tales.any(tale => {
+      tale.is_sore
+        and friend(singer) == tale.about
+        and listen.named(verse.words).has(tale.about)
+        and listen.touches_on(verse.words, tale.deed)
+    })
 }
 
 // Chooses her answer when the opening line comes round again. She doesn't take back a confession,
