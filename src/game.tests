@@ -773,3 +773,28 @@ test "a friend doesn't bring home a sore tale that was heard as praise" {
   expect ending[3].starts_with("Cloth [")
   expect play.has_printed("The cloth is done, in 48 verses")
 }
+
+// Returns what follows the leader's answer to "Mairi bought five hats".
+fn answered_with(line: Str) -> Play {
+  lead_up = ["Thump the cloth and pass it on", "/pass", "/pass"]
+  expect heard_last(1, lead_up).printed.has("  Effie   Mairi bought five hats, she did")
+  heard_last(1, lead_up + [line])
+}
+
+test "a confession cheers the table, though it has a no in it" {
+  play = answered_with(
+    each(
+      "I did, I can't deny it",
+      "I did, don't tell my mother",
+      "I cannot deny it, girls",
+      "I won't lie, I did it, aye",
+    )
+  )
+  expect play.has_printed("The table roars") and not play.has_printed("sniffs")
+}
+
+test "a denial annoys the witness, though it has a yes in it" {
+  play = answered_with(each("True? No, never in my life", "I did not buy any hats"))
+  expect play.has_printed("(Effie saw it with her own eyes, and sniffs.)")
+  expect not play.has_printed("The table roars")
+}
