@@ -307,6 +307,47 @@ test "a yes or a no that's about a neighbor makes no difference to the leader's 
   }
 }
 
+const pleas: List<(Str, Plea)> = [
+  ("Aye", :confession),
+  ("I did", :confession),
+  ("It's true", :confession),
+  ("I can't deny it", :confession),
+  ("I cannot deny it", :confession),
+  ("I won't lie", :confession),
+  ("I'll not deny it", :confession),
+  ("I did and won't lie", :confession),
+  ("I did I can't deny it", :confession),
+  ("No", :denial),
+  ("Never in my life", :denial),
+  ("I did not", :denial),
+  ("I did no such thing", :denial),
+  ("That's a lie", :denial),
+  ("Deny it I do", :denial),
+  ("Lie about me all you like", :denial),
+  ("I don't lie in bed", :denial),
+]
+
+test "the first yes or no decides, and nothing after a pause turns it round" {
+  (first, meant) = each(pleas)
+  expect plea(first) == meant
+  for pause in [",", ".", "!", ";", ":", " -", "--", "—", "…"] {
+    for (second, _) in pleas {
+      for line in ["{first}{pause} {second}", "Well{pause} {first}{pause} {second}?"] {
+        expect (line, plea(line)) == (line, some(meant))
+      }
+    }
+  }
+}
+
+test "words that run up to a question mark are neither a yes nor a no" {
+  (asked, _) = each(pleas)
+  expect plea("{asked}?") is none and plea("Hush, {asked}?! Hush") is none
+  for (answer, meant) in pleas {
+    expect (answer, plea("{asked}? {answer}")) == (answer, some(meant))
+  }
+}
+
+expect plea("I cannot dance") is none
 expect plea("Kirsty, that's a lie") == :denial
 expect plea("Kirsty I confess") == :confession
 expect plea("Mairi never did") == :denial
