@@ -79,17 +79,39 @@ fn Heard.is_banter(self) -> Bool {
 
 pub type Plea = confession | denial
 
-// Hears a line as the answer to a tease. Returns none if it says neither yes nor no.
+// Hears a line as the answer to a tease. Her first yes or no decides, and it returns none if she
+// says neither.
 pub fn plea(line: Str) -> Plea? {
-  words = wording.phrases(line).flat_map(about_herself)
+  for phrase in wording.statements(line) {
+    if plea_in(with_plain_yeses(about_herself(phrase))) is some(found) { return found }
+  }
+
+  none
+}
+
+fn plea_in(words: [Text]) -> Plea? {
   first = try words.find_where(word => vocabulary.is_yes(word) or vocabulary.is_no(word))
   is_no = vocabulary.is_no(words[first])
   noes = words[first..].first_items(3).count(word => vocabulary.is_no(word))
 
-  // "I did not" is a denial, and "I can't deny it" is a confession.
+  // "I did not" is a denial, and "I'll not deny it" is a confession.
   if words[first] == "did" and noes > 0 { return :denial }
   if is_no and words[first + 1..].first_items(1).has("deny") { return :confession }
   if is_no { :denial } else { :confession }
+}
+
+// Puts an "aye" in place of each turn of speech that means one, such as "won't lie".
+fn with_plain_yeses(words: [Text]) -> List<Text> {
+  var plain = List<Text>()
+  for word in words {
+    if plain.last() is some(last) and vocabulary.is_yes_idiom(last, word) {
+      plain[plain.size - 1] = "aye"
+    } else {
+      plain.push(word)
+    }
+  }
+
+  plain
 }
 
 // Drops what follows a neighbor's name or a "she", as far as the next "I".

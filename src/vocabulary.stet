@@ -51,10 +51,13 @@ pub fn is_you_or_she(word: Str) -> Bool {
 }
 
 const yes_words = "aye ay yes true did confess admit guilty"
+const yes_idioms: List<(Str, Str)> = [("can't", "deny"), ("cannot", "deny"), ("won't", "lie")]
 const no_words = "nay lie lies false deny"
 const not_words = "no not never ne'er"
 
 pub fn is_yes(word: Str) -> Bool { has_word(yes_words, word) }
+
+pub fn is_yes_idiom(first: Str, second: Str) -> Bool { yes_idioms.has((first, second)) }
 
 pub fn is_no(word: Str) -> Bool { is_not(word) or has_word(no_words, word) }
 
@@ -104,6 +107,7 @@ fn elisions(word: Str) -> List<Text> {
 fn key_words() -> List<Text> {
   forms(cruel_words)
     + "{kind_words} {yes_words} {no_words} {not_words}".words().map(word => "{word}")
+    + yes_idioms.map(((first, _)) => "{first}")
     + Deed.all.flat_map(deed => forms(cues(deed)))
 }
 

@@ -63,6 +63,12 @@ test "an apostrophe for an inner letter, or for the g of -ing, never changes wha
 
 expect meaning("Una ha's") == meaning("Una hats")
 
+test "nor does it in a turn of speech that means yes" {
+  (first, second) = each(yes_idioms)
+  for short in shortenings(first) { expect listen.plea("I {short} {second}") == :confession }
+  for short in shortenings(second) { expect listen.plea("I {first} {short}") == :confession }
+}
+
 test "nor does it in capitals, as a curly apostrophe, or with a hyphen anywhere beside it" {
   word = each("generous", "serenading", "kissed", "stinking", "darling", "never")
   for short in shortenings(word) {

@@ -20,6 +20,17 @@ pub fn sentences(line: Str) -> List<List<Phrase>> {
   unicode.split_where(line, c => c is '.' | '!' | '?').map(phrases)
 }
 
+// Returns the phrases that don't run up to a "?".
+pub fn statements(line: Str) -> List<Phrase> {
+  var found = List<Phrase>()
+  for stretch in line.split('?') {
+    _ = found.pop()  // It ended at the "?" before this stretch.
+    found.append(phrases(stretch))
+  }
+
+  found
+}
+
 // Whether this is the woman's name and no more, as "Mo-rag" is and "Morag's" isn't.
 pub fn is_just_name(text: Str, person: Person) -> Bool {
   letters = beats.without_accents(beats.words(text).join("")).replace("'", "")
