@@ -251,6 +251,9 @@ test "what the leader first says of herself makes no difference to a woman with 
     "I've been a fool and a hag",
     "I'm kind and bonnie",
     "I'm old, ugly and stupid",
+    "Fool that I am",
+    "Bonnie I may be",
+    "You know what a fool I've been",
   )
   for saying in sayings {
     hers = saying.replace("*", "Una")
@@ -277,6 +280,8 @@ test "an apology, thanks or love reaches her, and so does whatever is said to he
     "I can't deny you're kind",
     "I like your bonnie face",
     "I'm here, my darling",
+    "Finest lass I know",
+    "I know how kind you can be",
   ] {
     expect (kind, hear("{kind}, {hers}")) == (kind, Heard { praised: [:una] })
   }
