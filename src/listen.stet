@@ -176,10 +176,10 @@ fn without_self_talk(phrases: [Phrase]) -> List<Phrase> {
   var kept = List<Phrase>(), is_own = false
   for phrase in phrases {
     var words = copy phrase
-    is_kept = is_endearment(phrase)
+    (is_kept, is_all_own) = (is_endearment(phrase), ends_in_i_am(phrase))
     for at, word in phrase {
-      if vocabulary.is_i(word) { is_own = true }
       if vocabulary.is_you_or_she(word) { is_own = false }
+      if vocabulary.is_i(word) or is_all_own { is_own = true }
       if is_own and remarks.is_telling(word) and not (is_kept or reaches_out(phrase, at)) {
         words[at] = ""
       }
@@ -189,6 +189,12 @@ fn without_self_talk(phrases: [Phrase]) -> List<Phrase> {
   }
 
   kept
+}
+
+// As "fool that I am" and "bonnie I may be" do.
+fn ends_in_i_am(phrase: Phrase) -> Bool {
+  phrase.last() is some("am" | "was" | "be" | "been")
+    and phrase.last_items(3).any(word => vocabulary.is_i(word))
 }
 
 // Whether it's a kind phrase that stands alone, as "my darling" does and "and bonnie" doesn't.
