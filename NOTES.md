@@ -38,8 +38,8 @@
   sentences ("Morag snores. Una too").
 - What the leader first says of herself runs from an "I" as far as a "you", "your", "she" or "her",
   or else to the phrase with the woman's name. It takes in the whole of a phrase such as "fool that
-  I am". A blessing reaches the woman as an apology does, and so does a kind phrase that stands
-  alone after a pause ("I'm here, my darling, Effie, my love").
+  I am". A kind word still reaches the woman if it's among the three before that "you" ("I know how
+  kind you are"), or in a phrase that stands alone after a pause ("I'm here, my darling").
 - "No", "not" or "never" undoes a kind or cruel word among the next two, unless a pause such as a
   comma comes first.
 - Those who are teased answer in the order that they were named. Until then, the leader can't name

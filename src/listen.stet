@@ -203,11 +203,11 @@ fn is_endearment(phrase: Phrase) -> Bool {
     and tone([phrase]) is some(:kind)
 }
 
-// Whether the word makes an apology, thanks or "I love you".
+// Whether the word is an apology or thanks, or a kind one just before a "you", as in "I love you".
 fn reaches_out(phrase: Phrase, at: Int) -> Bool {
   vocabulary.is_courtesy(phrase[at])
-    or (declares_love(phrase, at)
-      and phrase[at + 1..].first_items(3).any(word => vocabulary.is_you_or_she(word)))
+    or (phrase[at + 1..].first_items(3).any(word => vocabulary.is_you_or_she(word))
+      and is_kindly_meant(phrase, at))
 }
 
 fn tone(phrases: [Phrase]) -> Tone? {
@@ -233,15 +233,17 @@ fn without_negated(phrase: Phrase) -> List<Text> {
 }
 
 fn has_kind_word(phrase: Phrase) -> Bool {
-  for at, word in phrase {
-    if (vocabulary.is_kind(word) or declares_love(phrase, at))
-        and not is_negated(phrase, at)
-        and not is_in_tale(phrase, at) {
-      return true
-    }
+  for at in 0..phrase.size {
+    if is_kindly_meant(phrase, at) { return true }
   }
 
   false
+}
+
+fn is_kindly_meant(phrase: Phrase, at: Int) -> Bool {
+  (vocabulary.is_kind(phrase[at]) or declares_love(phrase, at))
+    and not is_negated(phrase, at)
+    and not is_in_tale(phrase, at)
 }
 
 fn declares_love(phrase: Phrase, at: Int) -> Bool {

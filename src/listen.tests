@@ -245,6 +245,7 @@ test "what the leader first says of herself makes no difference to a woman with 
     "Aye, I’m the finest",
     "I rode a goat",
     "I love a dram",
+    "I wrote love notes to you",
     "I'm not sorry",
     "I'm not your friend",
     "You know I'm a fool for you",

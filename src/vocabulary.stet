@@ -41,7 +41,7 @@ const kind_words = """
 pub fn is_kind(word: Str) -> Bool { has_word(kind_words, word) }
 
 // These kind words are meant for someone else, even after an "I".
-pub fn is_courtesy(word: Str) -> Bool { has_word("sorry forgive thank thanks bless", word) }
+pub fn is_courtesy(word: Str) -> Bool { has_word("sorry forgive thank thanks", word) }
 
 // Each of these two takes in contractions, such as "I'm" and "you're".
 pub fn is_i(word: Str) -> Bool { word.cut('\'').0 == "i" }
