@@ -45,7 +45,9 @@
 - Those who are teased answer in the order that they were named. Until then, the leader can't name
   them even in praise. Praise isn't a tease, and is acknowledged at once.
 - A neighbor may answer banter by owning up to a harmless tale of her own. One who is weary of a
-  tale, or hasn't had her rest, waves it away and teases nobody, but for the sore tale below.
+  tale, or hasn't had her rest, waves it away and teases nobody.
+- A sore tale outranks a woman's want of rest: she's stung and may divert, or confesses if she's
+  merry.
 - A diversion is two verses: a brush-off, and then a tease of someone else. A witness may challenge
   the denial of a harmless true tale. A round has at most two diversions and challenges.
 - Neighbors never make things up. They repeat hearsay by throwing back one word of it, only once,
@@ -56,8 +58,6 @@
   she's had her rest. Ishbel is also put off by a made-up tale. Praise does nothing within three
   rounds of the last.
 - A sore tale that's sung of a merry woman is confessed, and cheers everyone.
-- A sore tale outranks a woman's want of rest: she's stung and may divert, or confesses if she's
-  merry.
 - The leader's confession of a fresh tale cheers everyone, and her denial annoys the witness. Any
   other line of the right length also counts as her answer. A yes or a no about a neighbor ("Una
   never sleeps") is neither a confession nor a denial.
