@@ -1,11 +1,5 @@
 # Notes
 
-## Open questions about the spec
-1. **Is "sea's" the key word "seals" with an apostrophe for its "l"?** By the letter of rule 10 it
-   is, and then "Effie, the sea's rough" could sting her. I took an everyday word that ends in "'s"
-   to have no letter dropped, so "sea's", "sun's", "burn's" and a few more are heard as they were.
-   And "ha's" could be "hats" or "hags", so it's heard the milder way.
-
 ## Rules that must always hold
 1. Every verse, mine or a neighbor's, has as many beats as my opening line.
 2. My refrain comes back after every verse, just as I gave it.
@@ -18,8 +12,9 @@
 7. No neighbor sings her friend's sore tale, even when she brings my first line home.
 8. /who shows only true tales that I knew or have heard sung.
 9. A tale, worded as /who or /hint gives it, is heard as that tale.
-10. An apostrophe for one inner letter of a key word, or for the "g" of "-ing", never changes my
-    meaning.
+10. An apostrophe for one inner letter of a rightly spelled key word, or for the "g" of "-ing",
+    keeps that word's meaning, with two exceptions. An everyday word such as "sea's" has no letter
+    dropped. And where "hat" and "hag" shorten alike, "hat" is heard, so "ha's" is "hats".
 
 ## Other rules that a player would notice
 - The opening line is the first verse, and may tease or ask. It needs at least five beats, the
