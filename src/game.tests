@@ -2,75 +2,14 @@
 // verse by hand, and asks the program only who really did and saw what.
 import ./by_hand { Reading }
 import ./deeds { Deed }
+import ./games/play { Move, Play, thump }
 import ./village { Person, Tale, leader, neighbors }
-
-const refrain = "Hì ri, HO ro!"
-
-type Move =
-  | tell(Person, Deed)
-  | tell_two(Person, Person, Deed)
-  | banter(Person)
-  | praise(Person)
-  | praise_two(Person, Person)
-  | insult(Person)
-  | ask(Person, Person)
-  | confess
-  | deny
-  | miscount
-  | pass
-  | take_hint
-
-// A line that the player typed, and how many verses had been sung by then.
-data Offer { line: Text, at: Int }
-
-type Play { game: Game, length: Int, printed: List<Text> = [], offers: List<Offer> = [] }
-
-fn Play.new(seed: u32, length: Int, opening: Str = "Thump it", end: Str = "") -> Play {
-  var play = Play { game: Game(seed), length }
-  play.enter(refrain)
-  play.sing(opening, end)
-  play
-}
-
-fn Play.is_over(self) -> Bool { @game.prompt() is none }
-fn Play.is_won(self) -> Bool { @printed.any(line => line.starts_with("The cloth is done")) }
-
-fn Play.enter(edit self, line: Str) {
-  for text in @game.respond(line) { @printed.extend(text.lines().map(part => "{part}")) }
-}
-
-fn Play.offer(edit self, line: Str) {
-  @offers.push(Offer { line, at: @printed.count(text => text.starts_with("  All ")) })
-  @enter(line)
-}
-
-// Fills a line out to the song's length.
-fn Play.sing(edit self, start: Str, end: Str = "") {
-  @offer(start + " O".repeat(max(@length - by_hand.beats(start), 0)) + end)
-}
-
-fn Play.make(edit self, move: Move) {
-  match move {
-    :tell(person, deed) => @sing("{person.called} {deed.phrases()[0]}")
-    :tell_two(first, second, deed) => @sing("{first.called} {second.called} {deed.topic}")
-    :banter(person) => @sing("{person.called}, herring")
-    :praise(person) => @sing("{person.called} is kind")
-    :praise_two(first, second) => @sing("Bonnie {first.called} {second.called}")
-    :insult(person) => @sing("{person.called} is a hag")
-    :ask(asked, about) => @sing("{asked.called}, and {about.called}", "?")
-    :confess => @sing("Aye")
-    :deny => @sing("No")
-    :miscount => @offer("La" + " la".repeat(@length))
-    :pass => @enter("/pass")
-    :take_hint => @offer(@game.respond("/hint")[0].cut_text(": ").1 else panic("no hint"))
-  }
-}
 
 // Returns how many of forty villages are won by playing this way.
 fn wins(next_move: fn(Int) -> Move) -> Int {
   var won = 0
   for seed in 0..40 {
-    var play = Play(u32(seed), 7 + seed % 2), turn = 0
+    var play = Play.of_length(u32(seed), 7 + seed % 2), turn = 0
     while not play.is_over() {
       expect turn < 60
       play.make(next_move(turn))
@@ -100,7 +39,7 @@ fn Play.verses(self) -> List<Printed> {
   for at, line in @printed {
     for singer in Person.all {
       if line.strip_prefix("  {singer.called} ") is some(words) {
-        expect @printed[at + 1] == "  All         {refrain}"
+        expect @printed[at + 1] == "  All         {@refrain}"
 
         // A question that's given back is still a question, even from one of its two women.
         is_asked = verses.size == taken_up_at and verses[0].reading.gist is :question
@@ -176,7 +115,7 @@ fn Play.expect_offers_judged(self, verses: [Printed], at: Int, owed: [Debt]) {
   for index, offer in @offers {
     if offer.at != at { continue }
     reading = by_hand.read(leader, offer.line)
-    is_fair = by_hand.beats(offer.line) == @length
+    is_fair = by_hand.beats(offer.line) == @length()
       and not owed.any(debt => reading.named.has(debt.to) or reading.gist is :question)
     is_sung = @offers.get(index + 1)?.at != at and verses.get(at)?.singer == leader
     expect is_sung == is_fair
@@ -317,7 +256,7 @@ fn Play.expect_rules(self) {
   var owed = List<Debt>()
   for at, verse in verses {
     @expect_offers_judged(verses, at, owed)
-    expect by_hand.beats(verse.words) == @length
+    expect by_hand.beats(verse.words) == @length()
     if at == taken_up_at {
       expect verse.words == verses[0].words
     } else if verse.singer != leader {
@@ -372,7 +311,7 @@ test "whatever is sung, the printed song keeps the rules" (
   length: Length,
   moves: List<Move>,
 ) {
-  var play = Play(seed, length)
+  var play = Play.of_length(seed, length)
   for move in moves {
     if not play.is_over() { play.make(move) }
   }
@@ -382,7 +321,7 @@ test "whatever is sung, the printed song keeps the rules" (
 
 test "long games keep the rules to the end" {
   seed = each(0..28)
-  var play = Play(u32(seed), 5 + seed % 14), rng = random.new(seed)
+  var play = Play.of_length(u32(seed), 5 + seed % 14), rng = random.new(seed)
   while not play.is_over() {
     play.expect_learned(play.verses())
     tale = rng.choice(play.game.village.tales) else panic("no tales")
@@ -401,7 +340,7 @@ test "long games keep the rules to the end" {
 test "a leader who pounces on a woman before her answer is refused" {
   var refusals = 0
   for seed in 0..40 {
-    var play = Play(u32(seed), 7 + seed % 6)
+    var play = Play.of_length(u32(seed), 7 + seed % 6)
     for person in [Person.morag, :effie] { play.make(:praise(person)) }
     play.make(:tell_two(:kirsty, :una, :goat))
     play.expect_rules()
@@ -418,7 +357,7 @@ test "a leader who pounces on a woman before her answer is refused" {
 }
 
 test "a refused line or a hint changes nothing that follows" (seed: u32) {
-  var plain = Play(seed, 7), fumbling = Play(seed, 7)
+  var plain = Play.of_length(seed, 7), fumbling = Play.of_length(seed, 7)
   for person in neighbors {
     if plain.is_over() { break }
     fumbling.make(:miscount)
@@ -441,13 +380,15 @@ test "a refrain loses the spaces around it, and nothing else" {
 }
 
 test "a refused refrain or opening line changes nothing that follows" (seed: u32) {
-  var fumbling = Play { game: Game(seed), length: 7 }, plain = Play(seed, 7)
+  var plain = Play.of_length(seed, 7)
+  (refrain, opening) = (plain.refrain, plain.opening)
+  var fumbling = Play { game: Game(seed), refrain, opening }
   for line in ["...", "Hi ro, Una", "/hint", refrain, "Too short", "7 sheep on the hill", "/pass"] {
     fumbling.enter(line)
   }
 
   expect fumbling.verses() == []
-  fumbling.sing("Thump it")
+  fumbling.enter(opening)
   for person in [Person.kirsty, :una] {
     fumbling.make(:banter(person))
     plain.make(:banter(person))
@@ -457,13 +398,12 @@ test "a refused refrain or opening line changes nothing that follows" (seed: u32
 }
 
 test "a player who follows the hints isn't blamed for a line that she has sung before" {
-  var play = Play(6, 5)
-  while not play.is_over() { play.make(:take_hint) }
+  play = Play.of_length(6, 5).following_hints()
   expect not play.printed.any(line => line.contains("had that verse already"))
 }
 
 test "/who marks a tale once it has been sung" {
-  var play = Play(1, 7)
+  var play = Play.of_length(1, 7)
   expect not play.game.respond("/who")[0].contains("(sung)")
   play.make(:take_hint)
   expect play.game.respond("/who")[0].contains("(sung)")
@@ -478,18 +418,10 @@ test "any line at all is either sung or refused" (lines: List<Text>, bytes: List
 }
 
 test "the introduction and /who say who are friends" {
-  var play = Play(7, 7)
+  var play = Play.of_length(7, 7)
   friends = "Morag and Effie are friends, and so are Kirsty and Una. Ishbel keeps to herself."
   expect play.game.introduction().lines().has(friends)
   expect play.game.respond("/who")[0].lines().has(friends)
-}
-
-// Returns a game that has had its opening line, and then these.
-fn after(seed: u32, lines: [Str]) -> Play {
-  var play = Play { game: Game(seed), length: 7 }
-  for line in [refrain, "Thump the cloth and pass it on"] { play.enter(line) }
-  for line in lines { play.enter(line) }
-  play
 }
 
 fn Play.session(self) -> Session {
@@ -497,14 +429,12 @@ fn Play.session(self) -> Session {
   waulking
 }
 
-fn Play.has_printed(self, text: Str) -> Bool { @printed.any(line => line.contains(text)) }
-
 fn Play.tales_told(self) -> List<(Person, List<Person>, List<Deed>)> {
   @verses().map(verse => (verse.singer, teased_in(verse), verse.reading.deeds))
 }
 
 test "a question draws out a tale that the leader never saw" {
-  play = after(7, ["Morag, what did Effie do?"])
+  play = Play(7, [thump, "Morag, what did Effie do?"])
   expect play.tales_told()[2] == (:morag, [:effie], [:boat]) and play.verses()[3].singer == :effie
   expect play.has_printed("(Effie can hardly sing for laughing.)")
   expect play.session().song.verses[1].teases == []
@@ -512,7 +442,7 @@ test "a question draws out a tale that the leader never saw" {
 }
 
 test "a woman who saw nothing has nothing to tell" {
-  play = after(7, ["Ishbel, what of Kirsty, then?"])
+  play = Play(7, [thump, "Ishbel, what of Kirsty, then?"])
   expect play.verses()[2..].map(verse => (verse.singer, verse.reading.gist))
     == [(:ishbel, :no_news)]
   expect play.session().work_done() == 3
@@ -520,27 +450,27 @@ test "a woman who saw nothing has nothing to tell" {
 }
 
 test "a friend who is asked passes over the sore tale" {
-  play = after(4, ["Kirsty, what of Una, then?"])
+  play = Play(4, [thump, "Kirsty, what of Una, then?"])
   expect play.verses()[2].reading.gist == :no_news
   expect not play.listed(:una).any(tale => tale.contains("whisky"))
-  expect after(7, ["Kirsty, what of Una, then?"]).tales_told()[2] == (:kirsty, [:una], [:tea])
+  expect Play(7, [thump, "Kirsty, what of Una, then?"]).tales_told()[2] == (:kirsty, [:una], [:tea])
 }
 
 test "a woman who wants a rest is left be" {
-  play = after(7, ["Effie talks to all her hens", "Morag, what did Effie do?"])
+  play = Play(7, [thump, "Effie talks to all her hens", "Morag, what did Effie do?"])
   expect play.verses().last_items(2).map(verse => (verse.singer, verse.reading.gist))
     == [(leader, :question), (:morag, :mercy)]
 }
 
 test "a line with no question mark, or with a tale in it, teases both women" {
-  play = after(7, [each("Morag, what of Una, then", "Morag, does Una still snore?")])
+  play = Play(7, [thump, each("Morag, what of Una, then", "Morag, does Una still snore?")])
   expect play.session().song.verses[1].teases.map(gossip => gossip.about) == [:morag, :una]
 }
 
 test "a question is refused while the leader owes an answer, and nothing changes" {
   var refusals = 0
   for seed in 0..10 {
-    var play = after(u32(seed), [])
+    var play = Play(u32(seed), [thump])
     while not play.is_over() and play.session().song.waiting.is_empty() { play.make(:take_hint) }
     if play.is_over() { continue }
     before = play.game.respond("/who")
@@ -553,48 +483,35 @@ test "a question is refused while the leader owes an answer, and nothing changes
 }
 
 test "a question may open the song" {
-  var play = Play { game: Game(7), length: 5 }
-  for line in [refrain, "Morag, and Una?"] { play.enter(line) }
+  play = Play(7, ["Morag, and Una?"])
   expect play.session().song.beats == 5
   expect play.printed.has("  Morag   Una burnt the bread")
 }
 
 test "a tale that stings starts a grudge, which praise of both women ends" {
-  var play = after(7, ["Morag, what of Una, then?"])
+  var play = Play(7, [thump, "Morag, what of Una, then?"])
   expect play.tales_told()[2] == (:morag, [:una], [:bannock])
   expect play.printed.any(line => line.starts_with("Grudges: Una against Morag"))
 
-  is_peace = each(true, false)
-  play.printed = []
+  (is_peace, sung) = (each(true, false), play.verses().size)
   play.enter(if is_peace { "Morag and Una are kind" } else { "Una has a heart of gold" })
-  expect play.has_printed("Una against Morag") != is_peace
-  expect play.has_printed("(Una lets go of her grudge against Morag.)") == is_peace
+  expect play.has_just_printed("Una against Morag") != is_peace
+  expect play.has_just_printed("(Una lets go of her grudge against Morag.)") == is_peace
   if is_peace {
-    expect play.verses().map(verse => verse.singer) == [leader, :morag, :una]
+    expect play.verses()[sung..].map(verse => verse.singer) == [leader, :morag, :una]
   }
 }
 
-fn following_hints(
-  seed: u32,
-  opening: Str = "Thump the cloth and pass it on",
-  chorus: Str = "Hi ri ri o",
-) -> Play {
-  var play = Play { game: Game(seed), length: 7 }
-  for line in [chorus, opening] { play.enter(line) }
-  while not play.is_over() { play.make(:take_hint) }
-  play
-}
-
 test "a song that's won ends with its first line, and then the status and the closing words" {
-  play = following_hints(7)
-  expect play.offers.size == 15
+  play = Play(7, [thump]).following_hints()
+  expect play.offers.size == 16
   expect play.printed.last_items(10) == [
     "  Kirsty  Ghost? You've got the wrong girl there",
-    "  All         Hi ri ri o",
+    "  All         Hi ro",
     "          (Kirsty can hardly sing for laughing.)",
     "          (Una takes up your first line, to bring the song home.)",
     "  Una     Thump the cloth and pass it on",
-    "  All         Hi ri ri o",
+    "  All         Hi ro",
     "Cloth [##############################]",
     "Morag merry, Effie merry, Ishbel merry, Kirsty merry, Una merry",
     "The cloth is done, in 45 verses: thick, soft, and a hand narrower than it was.",
@@ -603,14 +520,14 @@ test "a song that's won ends with its first line, and then the status and the cl
 }
 
 test "a song that's won by the leader's own answer is brought home" {
-  play = following_hints(6)
-  expect play.offers.size == 14 and play.offers[13].line == "Aye, I wrote love notes, so there"
+  play = Play(6, [thump]).following_hints()
+  expect play.offers.size == 15 and play.offers[14].line == "Aye, I wrote love notes, so there"
   expect play.from_homecoming()[1] == "  Ishbel  Thump the cloth and pass it on"
   expect play.has_printed("The cloth is done, in 45 verses")
 }
 
 test "the table doesn't lose heart at hearing the first line again" {
-  play = following_hints(3, "Round and round it goes")
+  play = Play(3, ["Round and round it goes"]).following_hints()
   ending = play.from_homecoming()
   expect ending[1] == "  Ishbel  Round and round it goes"
   expect ending[4] == "Morag quiet, Effie quiet, Ishbel merry, Kirsty quiet, Una quiet"
@@ -618,27 +535,27 @@ test "the table doesn't lose heart at hearing the first line again" {
 }
 
 test "the first line and the refrain come back just as they were typed" {
-  play = following_hints(3, "Dry the tweed beside the fi-re!", "Hì rì, hò ro!")
+  play = Play(3, ["Dry the tweed beside the fi-re!"], "Hì rì, hò ro!").following_hints()
   expect play.from_homecoming()[1..3]
     == ["  Kirsty  Dry the tweed beside the fi-re!", "  All         Hì rì, hò ro!"]
   expect play.has_printed("The cloth is done, in 43 verses")
 }
 
 test "bringing the song home ends no grudge" {
-  play = following_hints(113)
+  play = Play(113, [thump]).following_hints()
   expect play.from_homecoming()[1] == "  Ishbel  Thump the cloth and pass it on"
   expect play.has_printed("The cloth is done, in 46 verses")
   expect play.printed.last()?.ends_with("but Effie and Kirsty aren't speaking.") == true
 }
 
 test "a song that's lost or broken off isn't brought home" {
-  lost = after(7, ["Morag is a wicked hag", "Morag is an ugly hag"])
+  lost = Play(7, [thump, "Morag is a wicked hag", "Morag is an ugly hag"])
   expect lost.has_printed("Morag lets go of the cloth") and lost.has_printed("After 5 verses")
-  quit = after(7, ["/quit"])
+  quit = Play(7, [thump, "/quit"])
   expect quit.printed.last() == screen.broken_off
   for play in [lost, quit] {
     expect play.taken_up_at() is none
-    expect play.printed.count(line => line.contains("Thump the cloth and pass it on")) == 1
+    expect play.printed.count(line => line.contains(thump)) == 1
   }
 }
 
@@ -660,8 +577,7 @@ test "a song keeps the rules when it's brought home, whatever its first line say
       else => ("{about.called}, and {other.called}", "?")
     }
 
-    var play = Play(u32(seed), 10, opening, end)
-    while not play.is_over() { play.make(:take_hint) }
+    play = Play.of_length(u32(seed), 10, opening, end).following_hints()
     play.expect_rules()
     if play.is_won() { won += 1 }
   }
@@ -669,97 +585,84 @@ test "a song keeps the rules when it's brought home, whatever its first line say
   expect won >= 5
 }
 
-// Plays a new game whose opening line is the first of these, and keeps what the last one printed.
-fn heard_last(seed: u32, lines: [Str]) -> Play {
-  var play = Play { game: Game(seed), length: 7 }
-  play.enter("Hi ro")
-  for line in lines {
-    play.printed = []
-    play.enter(line)
-  }
-
-  play
-}
-
 const amends_made = "Morag quiet, Effie quiet, Ishbel willing, Kirsty willing, Una willing"
 
 test "praise makes amends, though it has a word of her sore tale" {
-  play = heard_last(7, ["Effie is a hag, O", "Bonnie Effie, my love"])
-  expect play.has_printed("(Effie glows.)") and play.printed.has(amends_made)
+  play = Play(7, ["Effie is a hag, O", "Bonnie Effie, my love"])
+  expect play.has_just_printed("(Effie glows.)") and play.just_printed.has(amends_made)
 }
 
 test "praise doesn't offend Ishbel as a made-up tale" {
-  play = heard_last(7, ["Ishbel is a bonnie cook"])
-  expect play.has_printed("(Ishbel glows.)") and play.has_printed("Ishbel merry")
+  play = Play(7, ["Ishbel is a bonnie cook"])
+  expect play.has_just_printed("(Ishbel glows.)") and play.has_just_printed("Ishbel merry")
 }
 
 test "a tale in the game's own words still stings, and so does a cruel word beside a kind one" {
-  expect heard_last(7, ["Kirsty poached the laird's best fish"]).has_printed("(Kirsty reddens")
-  expect heard_last(7, ["Bonnie Effie is a hag"]).has_printed("(Effie goes white")
+  expect Play(7, ["Kirsty poached the laird's best fish"]).has_just_printed("(Kirsty reddens")
+  expect Play(7, ["Bonnie Effie is a hag"]).has_just_printed("(Effie goes white")
 }
 
 // Returns what follows a line that's sung while Una bears Morag a grudge.
-fn during_grudge(line: Str) -> Play {
-  heard_last(7, ["Thump the cloth and pass it on", "Morag, what of Una, then?", line])
-}
+fn during_grudge(line: Str) -> Play { Play(7, [thump, "Morag, what of Una, then?", line]) }
 
 test "praise of both ends a grudge, though it has a tale's word" {
   play = during_grudge("Kind Morag, kind Una, love")
-  expect play.has_printed("(Morag glows.)") and play.has_printed("(Una glows.)")
-  expect play.has_printed("Una lets go of her grudge") and not play.has_printed("Grudges:")
+  expect play.has_just_printed("(Morag glows.)") and play.has_just_printed("(Una glows.)")
+  expect play.has_just_printed("Una lets go of her grudge")
+    and not play.has_just_printed("Grudges:")
 }
 
 test "an insult in the next sentence isn't for the woman who was praised" {
-  play = heard_last(7, ["Morag is kind. You hag, Una!"])
-  expect play.has_printed("(Morag glows.)") and play.has_printed("(Una goes white")
-  expect play.printed.has(
+  play = Play(7, ["Morag is kind. You hag, Una!"])
+  expect play.has_just_printed("(Morag glows.)") and play.has_just_printed("(Una goes white")
+  expect play.just_printed.has(
     "Morag merry, Effie willing, Ishbel willing, Kirsty willing, Una flagging"
   )
 }
 
 test "a blessing in the next sentence isn't for the woman who was teased, and ends no grudge" {
   play = during_grudge("Morag snores. Bless you, Una")
-  expect play.has_printed("(Una glows.)") and play.has_printed("(Morag grins")
-  expect play.printed.has("Grudges: Una against Morag")
+  expect play.has_just_printed("(Una glows.)") and play.has_just_printed("(Morag grins")
+  expect play.just_printed.has("Grudges: Una against Morag")
 }
 
 test "what the leader says of herself isn't for the woman whom she goes on to tease" {
   line = each("I'm a fool, but Una snores", "I wrote love notes, Una snores")
-  expect heard_last(7, [line]).has_printed("(Una can hardly sing for laughing.)")
+  expect Play(7, [line]).has_just_printed("(Una can hardly sing for laughing.)")
 }
 
 test "an apology or a declaration of love still reaches her" {
-  expect heard_last(7, ["I'm sorry, Effie, my love"]).has_printed("(Effie glows.)")
-  expect heard_last(7, ["I love you, Morag, my lass"]).has_printed("(Morag glows.)")
+  expect Play(7, ["I'm sorry, Effie, my love"]).has_just_printed("(Effie glows.)")
+  expect Play(7, ["I love you, Morag, my lass"]).has_just_printed("(Morag glows.)")
 }
 
 test "a sentence that only adds a name shares the tale before it" {
-  opening = heard_last(7, ["Morag snores. Una too"]).session().song.verses[0]
+  opening = Play(7, ["Morag snores. Una too"]).session().song.verses[0]
   expect opening.teases.map(gossip => (gossip.about, gossip.deed))
     == [(:morag, some(:snore)), (:una, some(:snore))]
 }
 
 test "praise with an apostrophe in it makes amends" {
-  play = heard_last(7, ["Effie is a hag, O", "Effie is so gen'rous"])
-  expect play.has_printed("(Effie glows.)") and play.printed.has(amends_made)
+  play = Play(7, ["Effie is a hag, O", "Effie is so gen'rous"])
+  expect play.has_just_printed("(Effie glows.)") and play.just_printed.has(amends_made)
 }
 
 test "a sore tale with an apostrophe in it stings, in the beats that it always had" {
   (seed, line) =
     each<(u32, Str)>((7, "Effie kiss'd him on the shore"), (682, "Effie's been out kissin', O"))
-  play = heard_last(seed, [line])
-  expect play.has_printed("(Effie reddens") and play.has_printed("Effie flagging")
+  play = Play(seed, [line])
+  expect play.has_just_printed("(Effie reddens") and play.has_just_printed("Effie flagging")
   expect play.session().song.beats == 7
 }
 
 test "a friend doesn't repeat a sore tale that had an apostrophe in it" {
-  play = following_hints(each(682, 237), "Effie's been out kissin', O", "Hi ro")
+  play = Play(each(682, 237), ["Effie's been out kissin', O"]).following_hints()
   morags = play.printed.filter(line => line.starts_with("  Morag "))
   expect morags.filter(line => line.lower_ascii().contains("kiss")) == []
 }
 
 test "a friend doesn't bring home a sore tale that was sung before the name" {
-  play = following_hints(218, "You stole a kiss, Effie, and hid a dram", "Hi ro")
+  play = Play(218, ["You stole a kiss, Effie, and hid a dram"]).following_hints()
   ending = play.from_homecoming()
   expect ending[1] == "  Una     You stole a kiss, Effie, and hid a dram"
   expect ending[3].starts_with("  Effie ") and ending[5].starts_with("Cloth [")
@@ -767,7 +670,7 @@ test "a friend doesn't bring home a sore tale that was sung before the name" {
 }
 
 test "a friend doesn't bring home a sore tale that was heard as praise" {
-  play = following_hints(7, "Effie stole a kiss, bless her", "Hi ro")
+  play = Play(7, ["Effie stole a kiss, bless her"]).following_hints()
   ending = play.from_homecoming()
   expect ending[1] == "  Ishbel  Effie stole a kiss, bless her"
   expect ending[3].starts_with("Cloth [")
@@ -776,9 +679,9 @@ test "a friend doesn't bring home a sore tale that was heard as praise" {
 
 // Returns what follows the leader's answer to "Mairi bought five hats".
 fn answered_with(line: Str) -> Play {
-  lead_up = ["Thump the cloth and pass it on", "/pass", "/pass"]
-  expect heard_last(1, lead_up).printed.has("  Effie   Mairi bought five hats, she did")
-  heard_last(1, lead_up + [line])
+  lead_up = [thump, "/pass", "/pass"]
+  expect Play(1, lead_up).just_printed.has("  Effie   Mairi bought five hats, she did")
+  Play(1, lead_up + [line])
 }
 
 test "a confession cheers the table, though it has a no in it" {
@@ -790,11 +693,11 @@ test "a confession cheers the table, though it has a no in it" {
       "I won't lie, I did it, aye",
     )
   )
-  expect play.has_printed("The table roars") and not play.has_printed("sniffs")
+  expect play.has_just_printed("The table roars") and not play.has_just_printed("sniffs")
 }
 
 test "a denial annoys the witness, though it has a yes in it" {
   play = answered_with(each("True? No, never in my life", "I did not buy any hats"))
-  expect play.has_printed("(Effie saw it with her own eyes, and sniffs.)")
-  expect not play.has_printed("The table roars")
+  expect play.has_just_printed("(Effie saw it with her own eyes, and sniffs.)")
+  expect not play.has_just_printed("The table roars")
 }
