@@ -1,9 +1,11 @@
-// These tests play whole games, and judge them by what was printed. The judge counts and reads each
-// verse by hand, and asks the program only who really did and saw what.
-import ./by_hand { Reading }
+// These tests play whole games, and go by what was printed.
 import ./deeds { Deed }
-import ./games/play { Move, Play, thump }
-import ./village { Person, Tale, leader, neighbors }
+import ./games/judge
+import ./games/play { Move, Play, teased_in, thump }
+import ./village { Person, leader, neighbors }
+
+// The judge is told what a player isn't.
+pub fn village_of(game: Game) -> Village { game.village }
 
 // Returns how many of forty villages are won by playing this way.
 fn wins(next_move: fn(Int) -> Move) -> Int {
@@ -30,280 +32,6 @@ test "a leader who only passes, only flatters or picks on one woman seldom does"
   expect wins(turn => :tell(:effie, Deed.all[turn % 18])) <= 4
 }
 
-data Printed { singer: Person, words: Text, reading: Reading }
-
-// Reads the verses back from the screen, and expects the refrain after each.
-fn Play.verses(self) -> List<Printed> {
-  taken_up_at = @taken_up_at()
-  var verses = List<Printed>()
-  for at, line in @printed {
-    for singer in Person.all {
-      if line.strip_prefix("  {singer.called} ") is some(words) {
-        expect @printed[at + 1] == "  All         {@refrain}"
-
-        // A question that's given back is still a question, even from one of its two women.
-        is_asked = verses.size == taken_up_at and verses[0].reading.gist is :question
-        reading = by_hand.read(if is_asked { leader } else { singer }, words.trim())
-        verses.push(Printed { singer, words: words.trim(), reading })
-      }
-    }
-  }
-
-  expect @printed.count(line => line.starts_with("  All ")) == verses.size
-  verses
-}
-
-fn teased_in(verse: Printed) -> List<Person> {
-  if verse.reading.gist is :tease { verse.reading.named } else { [] }
-}
-
-// An echo is a word of an earlier verse, or sums up its deed.
-fn is_echo_of(word: Text, heard: Printed) -> Bool {
-  by_hand.words(heard.words).has(word) or heard.reading.deeds.any(deed => deed.topic == word)
-}
-
-fn expect_honest(verse: Printed, earlier: [Printed], village: Village) {
-  expect verse.reading.gist is not :praise and verse.reading.named.size <= 1
-  about = teased_in(verse).first() else verse.singer
-  for deed in verse.reading.deeds {
-    expect village.tales.any(tale => {
-      tale.about == about
-        and tale.deed == deed
-        and (about == verse.singer or tale.witnesses.has(verse.singer))
-    })
-  }
-
-  word = verse.reading.echo else return
-  expect earlier.any(heard => teased_in(heard).has(about) and is_echo_of(word, heard))
-}
-
-fn expect_loyal(verse: Printed, village: Village) {
-  about = teased_in(verse).first() else return
-  pair = [verse.singer.called, about.called].sorted().join(" ")
-  if pair != "Effie Morag" and pair != "Kirsty Una" { return }
-  for tale in village.tales.filter(tale => tale.about == about and tale.is_sore) {
-    expect not verse.reading.deeds.has(tale.deed)
-    if verse.reading.echo is some(word) {
-      expect word != tale.deed.topic and not by_hand.words(tale.deed.phrases()[0]).has(word)
-    }
-  }
-}
-
-// A neighbor answers the tease that she was given, and not some other.
-fn expect_answer(verse: Printed, tease: Printed) {
-  expect verse.reading.gist is :denial | :confession | :brush_off
-  if verse.reading.gist is :confession and not tease.reading.deeds.is_empty() {
-    expect verse.reading.deeds == tease.reading.deeds
-  }
-
-  // Hearsay may have no room for its word, which the answer then recalls.
-  is_bare = tease.singer != leader and tease.reading.deeds.is_empty() and tease.reading.echo is none
-  if verse.reading.echo is some(word) and not is_bare { expect is_echo_of(word, tease) }
-}
-
-// The woman asked replies at once, and about the right woman.
-fn expect_reply(verse: Printed, question: Printed) {
-  expect verse.singer == question.reading.named[0]
-  expect verse.reading.gist is :mercy | :no_news or teased_in(verse) == question.reading.named[1..]
-}
-
-data Debt { to: Person, tease: Printed }
-
-// A line is sung at once if it has the beats, names nobody who is owed an answer, and isn't a
-// question in place of an answer. Otherwise it's refused.
-fn Play.expect_offers_judged(self, verses: [Printed], at: Int, owed: [Debt]) {
-  for index, offer in @offers {
-    if offer.at != at { continue }
-    reading = by_hand.read(leader, offer.line)
-    is_fair = by_hand.beats(offer.line) == @length()
-      and not owed.any(debt => reading.named.has(debt.to) or reading.gist is :question)
-    is_sung = @offers.get(index + 1)?.at != at and verses.get(at)?.singer == leader
-    expect is_sung == is_fair
-    if is_sung { expect verses[at].words == offer.line }
-  }
-}
-
-// Returns the tales that /who lists under a woman.
-fn Play.listed(self, person: Person) -> List<Text> {
-  var game = copy @game, tales = List<Text>(), is_hers = false
-  for line in game.respond("/who")[0].lines() {
-    if not line.starts_with(" ") {
-      is_hers = line.starts_with(person.called)
-    } else if is_hers {
-      tales.push(line.trim())
-    }
-  }
-
-  tales
-}
-
-// A challenge may have no room for its deed, which is then the one that has just been denied.
-fn is_affirmed_at(verses: [Printed], at: Int, tale: Tale) -> Bool {
-  verse = verses[at]
-  if verse.singer == leader { return false }
-  if (teased_in(verse).first() else verse.singer) != tale.about { return false }
-  if verse.reading.deeds.has(tale.deed) { return true }
-  by_hand.is_testimony(verse.words)
-    and verses[..at].last_where(other => teased_in(other).has(tale.about)) is some(tease)
-    and is_echo_of(tale.deed.topic, tease)
-}
-
-// Beside what the leader saw, /who lists just the true tales that she has heard a neighbor affirm.
-fn Play.expect_learned(self, verses: [Printed]) {
-  for person in neighbors {
-    var learned = List<Text>()
-    for tale in @game.village.tales {
-      if tale.about != person or tale.witnesses.has(leader) { continue }
-      for at, verse in verses {
-        if is_affirmed_at(verses, at, tale) {
-          learned.push("{tale.deed.story()} (heard from {verse.singer.called})")
-          break
-        }
-      }
-    }
-
-    listed = @listed(person)
-    expect listed.filter(line => line.contains("heard from")) == learned
-    expect listed.size == 2 + learned.size
-  }
-}
-
-// Works out the grudges from the verses and the stings, and expects each status to list just those.
-fn Play.expect_grudges(self, verses: [Printed]) {
-  var grudges = List<(Person, Person)>(), sung = 0
-  for at, line in @printed {
-    if line.starts_with("  All ") {
-      praise = verses[sung].reading
-      sung += 1
-      if praise.gist is :praise {
-        grudges.retain(
-          ((bearer, teller)) => not (praise.named.has(bearer) and praise.named.has(teller))
-        )
-      }
-    } else if line.ends_with("reddens: that was a sore point.)") {
-      bearer = verses[sung - 1].singer
-      tease =
-        verses[..sung].last_where(verse => teased_in(verse).has(bearer)) else panic("no tease")
-      if tease.singer != leader { grudges.push((bearer, tease.singer)) }
-      expect (@printed[at + 1].trim()
-          == "({bearer.called} bears {tease.singer.called} a grudge for that.)")
-        == (tease.singer != leader)
-    } else if line.starts_with("Cloth [") {
-      listed = grudges.map(((bearer, teller)) => "{bearer.called} against {teller.called}")
-      shown = @printed[at..].first_items(3).filter(status => status.starts_with("Grudges"))
-      expect shown == if listed.is_empty() { [] } else { ["Grudges: {listed.join(", ")}"] }
-    }
-  }
-
-  expect @has_printed("aren't speaking") == (@is_won() and not grudges.is_empty())
-}
-
-const homecoming = " takes up your first line, to bring the song home.)"
-
-// Returns how many verses had been sung when a neighbor took up the first line.
-fn Play.taken_up_at(self) -> Int? {
-  at = try @printed.find_where(line => line.ends_with(homecoming))
-  @printed[..at].count(line => line.starts_with("  All "))
-}
-
-// Strikes out each woman as the verses are read backward, until one is left or the verses run out.
-fn longest_silent(among: [Person], verses: [Printed]) -> Person {
-  var left = copy among
-  for verse in reverse verses {
-    if left.size > 1 { left.retain(person => person != verse.singer) }
-  }
-
-  left[0]
-}
-
-fn shames_friend(singer: Person, verse: Printed, village: Village) -> Bool {
-  village.tales.any(tale => {
-    [singer.called, tale.about.called].sorted().join(" ") is "Effie Morag" | "Kirsty Una"
-      and tale.is_sore
-      and verse.reading.named.has(tale.about)
-      and verse.reading.deeds.has(tale.deed)
-  })
-}
-
-// A song that's won is brought home once, and no other is.
-fn Play.expect_homecoming(self, verses: [Printed]) {
-  expect @printed.count(line => line.ends_with(homecoming)) == if @is_won() { 1 } else { 0 }
-  at = @taken_up_at() else return
-  loyal = neighbors.filter(singer => not shames_friend(singer, verses[0], @game.village))
-  singer = longest_silent(loyal, verses[..at])
-  ending = @from_homecoming()
-  expect ending[..2]
-    == ["          ({singer.called}{homecoming}", "  {singer.called.pad_end(8)}{verses[0].words}"]
-
-  // Only the answers that it's owed come after it, and with no asides.
-  teased = teased_in(verses[0]).filter(person => person != singer)
-  expect verses[at + 1..].map(verse => verse.singer) == teased
-  expect ending[3 + 2 * teased.size].starts_with("Cloth [")
-  expect @has_printed("The cloth is done, in {verses.size} verses:")
-}
-
-// Returns what was printed from the aside on.
-fn Play.from_homecoming(self) -> [Text] {
-  @printed[(@printed.find_where(line => line.ends_with(homecoming)) else panic("no homecoming"))..]
-}
-
-fn Play.expect_rules(self) {
-  verses = @verses()
-  taken_up_at = @taken_up_at()
-  @expect_homecoming(verses)
-  @expect_grudges(verses)
-  if not @is_over() { @expect_learned(verses) }
-  var owed = List<Debt>()
-  for at, verse in verses {
-    @expect_offers_judged(verses, at, owed)
-    expect by_hand.beats(verse.words) == @length()
-    if at == taken_up_at {
-      expect verse.words == verses[0].words
-    } else if verse.singer != leader {
-      expect_honest(verse, verses[..at], @game.village)
-    }
-
-    expect_loyal(verse, @game.village)
-
-    // Answers come in turn, and nobody answers who wasn't teased.
-    if owed.any(debt => debt.to == verse.singer) {
-      debt = owed.remove(0)
-      expect debt.to == verse.singer
-      if verse.singer != leader { expect_answer(verse, debt.tease) }
-    } else if verse.singer == leader {
-      expect owed.is_empty()
-      if verse.reading.gist is :question { expect_reply(verses[at + 1], verse) }
-    } else if at != taken_up_at and verses[at - 1].reading.gist is not :question {
-      expect verse.reading.gist is :tease | :small_talk
-    }
-
-    for person in teased_in(verse) {
-      expect not owed.any(debt => debt.to == person)
-      owed.push(Debt { to: person, tease: verse })
-    }
-  }
-
-  @expect_offers_judged(verses, verses.size, owed)
-  expect owed.is_empty() or owed[0].to == leader
-  if owed.first() is some(debt) {
-    expect (@game.prompt() else "").starts_with("{debt.tease.singer.called} means you!")
-  }
-
-  if @is_over() {
-    expect owed.is_empty()
-    for line in @printed {
-      if line.cut_text(" lets go of the cloth") is (name, some(_)) {
-        expect @printed.any(status => status.contains("{name} leaving"))
-      }
-    }
-
-    expect @is_won() == not @printed.any(line => line.contains(" leaving"))
-    if @is_won() {
-      expect @printed.any(line => line.starts_with("Cloth [{"#".repeat(30)}]"))
-    }
-  }
-}
-
 type Length = Int where 5 <= it <= 18
 
 test "whatever is sung, the printed song keeps the rules" (
@@ -316,14 +44,14 @@ test "whatever is sung, the printed song keeps the rules" (
     if not play.is_over() { play.make(move) }
   }
 
-  play.expect_rules()
+  judge.expect_rules(play)
 }
 
 test "long games keep the rules to the end" {
   seed = each(0..28)
   var play = Play.of_length(u32(seed), 5 + seed % 14), rng = random.new(seed)
   while not play.is_over() {
-    play.expect_learned(play.verses())
+    judge.expect_learned(play, play.verses())
     tale = rng.choice(play.game.village.tales) else panic("no tales")
     play.make(match rng.below(6) {
       0 => :pass
@@ -333,7 +61,7 @@ test "long games keep the rules to the end" {
     })
   }
 
-  play.expect_rules()
+  judge.expect_rules(play)
 }
 
 // After two diversions, the leader may be asked for her answer while a neighbor waits behind her.
@@ -343,13 +71,13 @@ test "a leader who pounces on a woman before her answer is refused" {
     var play = Play.of_length(u32(seed), 7 + seed % 6)
     for person in [Person.morag, :effie] { play.make(:praise(person)) }
     play.make(:tell_two(:kirsty, :una, :goat))
-    play.expect_rules()
+    judge.expect_rules(play)
     for person in play.verses().last_items(1).flat_map(teased_in) {
       play.make(if seed % 2 == 0 { :banter(person) } else { :praise(person) })
     }
 
     play.make(:deny)
-    play.expect_rules()
+    judge.expect_rules(play)
     refusals += play.printed.count(line => line.ends_with("until she's had her answer."))
   }
 
@@ -578,7 +306,7 @@ test "a song keeps the rules when it's brought home, whatever its first line say
     }
 
     play = Play.of_length(u32(seed), 10, opening, end).following_hints()
-    play.expect_rules()
+    judge.expect_rules(play)
     if play.is_won() { won += 1 }
   }
 

@@ -1,8 +1,8 @@
-// Plays a game as a player would, and keeps all that was typed and printed.
-import ../by_hand
+// Plays a game as a player would, and reads back what was printed.
+import ../by_hand { Reading }
 import ../deeds { Deed }
 import ../game { Game }
-import ../village { Person }
+import ../village { Person, leader }
 
 // An opening line that names nobody.
 pub const thump = "Thump the cloth and pass it on"
@@ -100,4 +100,58 @@ pub fn Play.has_printed(self, text: Str) -> Bool { @printed.any(line => line.con
 
 pub fn Play.has_just_printed(self, text: Str) -> Bool {
   @just_printed.any(line => line.contains(text))
+}
+
+pub data Printed { singer: Person, words: Text, reading: Reading }
+
+// Reads the verses back from the screen, and expects the refrain after each.
+pub fn Play.verses(self) -> List<Printed> {
+  taken_up_at = @taken_up_at()
+  var verses = List<Printed>()
+  for at, line in @printed {
+    for singer in Person.all {
+      if line.strip_prefix("  {singer.called} ") is some(words) {
+        expect @printed[at + 1] == "  All         {@refrain}"
+
+        // A question that's given back is still a question, even from one of its two women.
+        is_asked = verses.size == taken_up_at and verses[0].reading.gist is :question
+        reading = by_hand.read(if is_asked { leader } else { singer }, words.trim())
+        verses.push(Printed { singer, words: words.trim(), reading })
+      }
+    }
+  }
+
+  expect @printed.count(line => line.starts_with("  All ")) == verses.size
+  verses
+}
+
+pub fn teased_in(verse: Printed) -> List<Person> {
+  if verse.reading.gist is :tease { verse.reading.named } else { [] }
+}
+
+// Returns the tales that /who lists under a woman.
+pub fn Play.listed(self, person: Person) -> List<Text> {
+  var game = copy @game, tales = List<Text>(), is_hers = false
+  for line in game.respond("/who")[0].lines() {
+    if not line.starts_with(" ") {
+      is_hers = line.starts_with(person.called)
+    } else if is_hers {
+      tales.push(line.trim())
+    }
+  }
+
+  tales
+}
+
+pub const homecoming = " takes up your first line, to bring the song home.)"
+
+// Returns how many verses had been sung when a neighbor took up the first line.
+pub fn Play.taken_up_at(self) -> Int? {
+  at = try @printed.find_where(line => line.ends_with(homecoming))
+  @printed[..at].count(line => line.starts_with("  All "))
+}
+
+// Returns what was printed from the aside on.
+pub fn Play.from_homecoming(self) -> [Text] {
+  @printed[(@printed.find_where(line => line.ends_with(homecoming)) else panic("no homecoming"))..]
 }
