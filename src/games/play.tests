@@ -1,7 +1,8 @@
 // Plays a game as a player would, and reads back what was printed.
 import ../by_hand { Reading }
 import ../deeds { Deed }
-import ../game { Game }
+import ../game { Game, session_of }
+import ../session { Session }
 import ../village { Person, leader }
 
 // An opening line that names nobody.
@@ -94,6 +95,7 @@ pub fn Play.following_hints(take self) -> Play {
 // Counts the opening line's beats by hand.
 pub fn Play.length(self) -> Int { by_hand.beats(@opening) }
 
+pub fn Play.session(self) -> Session { session_of(@game) }
 pub fn Play.is_over(self) -> Bool { @game.prompt() is none }
 pub fn Play.is_won(self) -> Bool { @printed.any(line => line.starts_with("The cloth is done")) }
 pub fn Play.has_printed(self, text: Str) -> Bool { @printed.any(line => line.contains(text)) }
