@@ -19,6 +19,13 @@ test "a refrain loses the spaces around it, and nothing else" {
     .has("  Mairi   Thump the cloth along\n  All         {given}")
 }
 
+test "an opening line is refused if it has a numeral or too few beats" {
+  expect Play(7, ["7 sheep on the hill"]).just_printed
+    == ["The song is in English. Use its letters, and spell out any numbers or signs."]
+  expect Play(7, ["Thump the cloth"]).just_printed
+    == ["That's 3 beats, and it takes 5 to carry a name and a tale.", "  thump(1) the(1) cloth(1)"]
+}
+
 test "a refused refrain or opening line changes nothing that follows" (seed: u32) {
   var plain = Play.of_length(seed, 7)
   (refrain, opening) = (plain.refrain, plain.opening)

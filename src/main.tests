@@ -3,8 +3,8 @@ import server/scenarios { becomes_true, run_command, start_command }
 
 fn with_game(scene: fn()) { scenarios.run(main, autostart: false, scene) }
 
-fn transcript(input: [u8]) -> Text {
-  ran = run_command("--seed 1", input: input)
+fn transcript(input: [u8], seed: Int = 1) -> Text {
+  ran = run_command("--seed {seed}", input: input)
   expect ran.exit_code == 0 and ran.stderr == ""
   ran.stdout
 }
@@ -21,6 +21,17 @@ test "a miscounted line is explained, and not sung" with scenarios {
     printed = transcript("Hi ro\nThump the cloth along\nOver the sea\n")
     expect printed.contains("That's 4 beats, and the song has 5.\n  over(2) the(1) sea(1)\n")
     expect not printed.contains("Mairi   Over the sea")
+  })
+}
+
+test "a refrain is asked for again until it has a syllable and names no neighbor" with scenarios {
+  with_game(() => {
+    ask = "\n{screen.refrain_prompt}\n"
+    expect transcript("...\nHi ro, Una\n\nHi ro\n", 7).contains(
+      "{ask}A refrain needs at least one syllable to sing.\n"
+        + "{ask}Una would never hear the end of it. Keep it nonsense.\n"
+        + "{ask}{ask}\n{screen.opening_prompt}\n"
+    )
   })
 }
 

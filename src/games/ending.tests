@@ -48,6 +48,17 @@ test "bringing the song home ends no grudge" {
   expect play.printed.last()?.ends_with("but Effie and Kirsty aren't speaking.") == true
 }
 
+test "everyone stays for tea, unless she's flagging" {
+  cheerful = Play(1, [thump]).following_hints()
+  expect cheerful.has_printed("The cloth is done, in 47 verses")
+  expect cheerful.printed.last() == "You clap it and roll it, and everyone stays for tea."
+
+  tired = Play(62, [thump]).following_hints()
+  expect tired.has_printed("The cloth is done, in 50 verses")
+  expect tired.has_just_printed("Effie flagging")
+  expect tired.printed.last() == "You clap it and roll it, but Effie doesn't stay for tea."
+}
+
 test "a song that's lost or broken off isn't brought home" {
   lost = Play(7, [thump, "Morag is a wicked hag", "Morag is an ugly hag"])
   expect lost.has_printed("Morag lets go of the cloth") and lost.has_printed("After 5 verses")

@@ -55,6 +55,11 @@ test "a sore tale with an apostrophe in it stings, in the beats that it always h
   expect play.session().song.beats == 7
 }
 
+test "a key word with an apostrophe in it is thrown back in full" {
+  play = Play(682, ["Effie's been out kissin', O"])
+  expect play.just_printed.has("  Effie   Kissing? No, and shame on you")
+}
+
 test "a friend doesn't repeat a sore tale that had an apostrophe in it" {
   play = Play(each(682, 237), ["Effie's been out kissin', O"]).following_hints()
   morags = play.printed.filter(line => line.starts_with("  Morag "))
