@@ -2,15 +2,27 @@ import ./screen
 import ./village { Tale }
 
 // Nobody here knows anything of anyone else, so at first there's nothing to divert with.
-const quiet_village = Village {
-  tales: [
-    Tale { about: :morag, deed: :goat, is_sore: false, witnesses: [] },
-    Tale { about: :effie, deed: :cake, is_sore: true, witnesses: [] },
-  ],
+const unseen_tales: List<Tale> = [
+  Tale { about: :morag, deed: :goat, is_sore: false, witnesses: [] },
+  Tale { about: :effie, deed: :cake, is_sore: true, witnesses: [] },
+]
+
+// Opening lines that name nobody.
+const five_beats = "Thump the cloth along"
+const seven_beats = "Thump the cloth and pass it on"
+
+fn opened(
+  line: Str,
+  tales: List<Tale> = unseen_tales,
+  seed: Int = 1,
+  refrain: Str = "Hi ro",
+) -> Session {
+  Session.open(Village { tales }, refrain, line, random.new(u64(seed)))
 }
 
-fn opened(line: Str, refrain: Str = "Hi ro") -> Session {
-  Session.open(quiet_village, refrain, line, random.new(1))
+fn invented_tales(seed: Int) -> List<Tale> {
+  var rng = random.new(u64(seed))
+  Village.invent(edit rng).tales
 }
 
 fn Session.singers(self) -> List<Person> { @song.verses.map(verse => verse.singer) }
@@ -18,11 +30,11 @@ fn Session.wills(self) -> List<Int> { @moods.map(mood => Int(mood.will)) }
 
 expect opened("Thump the cloth") fails Refusal.too_short
 expect opened("Thump the cloth 100 times") fails Refusal.uncountable
-expect opened("Thump the cloth along", "...") fails Refusal.silent_refrain
-expect opened("Thump the cloth along", "Hi ro, Una") fails Refusal.named_in_refrain(:una)
+expect opened(five_beats, refrain: "...") fails Refusal.silent_refrain
+expect opened(five_beats, refrain: "Hi ro, Una") fails Refusal.named_in_refrain(:una)
 
 test "a line that's off the beat is refused" {
-  var session = opened("Thump the cloth along")
+  var session = opened(five_beats)
   expect session.lead("Thump the cloth") fails Refusal.off_beat(5)
   expect session.lead("Thump the cloth along again") fails Refusal.off_beat(5)
   session.lead("Pass it to the left")
@@ -58,7 +70,7 @@ test "someone who is driven away still gets her answer first" {
 }
 
 test "a song about nobody loses Morag first" {
-  var session = opened("Thump the cloth along")
+  var session = opened(five_beats)
   for word in "rain wind tide moon sun mist".words() {
     expect session.outcome() is none
     session.lead("Here now comes the {word}")
@@ -69,12 +81,9 @@ test "a song about nobody loses Morag first" {
 
 // Kirsty has only the leader to divert to, and Una is named after her.
 fn leader_teased() -> Session {
-  village = Village {
-    tales: [Tale { about: leader, deed: :pipe, is_sore: false, witnesses: [:kirsty] }],
-  }
-
+  tales: List<Tale> = [Tale { about: leader, deed: :pipe, is_sore: false, witnesses: [:kirsty] }]
   for seed in 0..20 {
-    var session = Session.open(village, "Hi ro", "Morag is so kind", random.new(seed))
+    var session = opened("Morag is so kind", tales, seed)
     session.lead("Effie is so kind")
     session.lead("Kirsty, Una, well!")
     if session.song.waiting.map(tease => tease.gossip.about) == [leader] { return session }
@@ -125,13 +134,10 @@ test "a hyphen or an apostrophe in her name doesn't cost a woman her answer" {
 }
 
 test "a denial can bring out a witness, and then a confession" {
-  village = Village {
-    tales: [Tale { about: :effie, deed: :goat, is_sore: false, witnesses: [:ishbel] }],
-  }
-
+  tales: List<Tale> = [Tale { about: :effie, deed: :goat, is_sore: false, witnesses: [:ishbel] }]
   var challenges = 0
   for seed in 0..20 {
-    session = Session.open(village, "Hi ro", "Effie rode a goat", random.new(seed))
+    session = opened("Effie rode a goat", tales, seed)
     if session.song.verses.size > 2 {
       expect session.singers() == [leader, :effie, :ishbel, :effie]
       expect session.song.verses[3].words.ends_with("I rode a goat")
@@ -143,7 +149,7 @@ test "a denial can bring out a witness, and then a confession" {
 }
 
 test "the lead passes sunwise, and passing again so soon costs everyone" {
-  var session = opened("Thump the cloth along")
+  var session = opened(five_beats)
   session.pass()
   expect session.wills() == [6, 6, 6, 6, 6]
   session.pass()
@@ -158,7 +164,7 @@ test "the leader can't pass when she owes an answer" {
 
 test "a pass costs everyone two rounds after the last, and nothing after three" {
   rounds_later = each(2, 3)
-  var session = opened("Thump the cloth along")
+  var session = opened(five_beats)
   session.pass()
   for _ in 1..rounds_later { session.lead("Pass it to the left") }
   session.pass()
@@ -166,7 +172,7 @@ test "a pass costs everyone two rounds after the last, and nothing after three" 
 }
 
 test "the cloth is done at sixty units of work, and nobody grows restless after that" {
-  var session = opened("Thump the cloth along")
+  var session = opened(five_beats)
   session.laughs = 57
   session.lead("Pass it to the left")
   expect session.work_done() == 59 and session.outcome() is none
@@ -182,12 +188,9 @@ fn Session.neighbors_teases(self) -> Int {
 
 // Whether Kirsty, who has a tale of Effie's, ever turns the song on her.
 fn ever_diverts(prepare: fn(edit Session)) -> Bool {
-  village = Village {
-    tales: [Tale { about: :effie, deed: :goat, is_sore: false, witnesses: [:kirsty] }],
-  }
-
+  tales: List<Tale> = [Tale { about: :effie, deed: :goat, is_sore: false, witnesses: [:kirsty] }]
   for seed in 0..20 {
-    var session = Session.open(village, "Hi ro", "Thump the cloth along", random.new(seed))
+    var session = opened(five_beats, tales, seed)
     prepare(edit session)
     session.lead("Kirsty, herring, O")
     if session.neighbors_teases() > 0 { return true }
@@ -212,8 +215,7 @@ test "nobody draws the song out once the cloth is done or someone is leaving" {
 test "each round has up to two diversions and challenges of its own" {
   var counts = Set<(Int, Int)>()
   for seed in 0..40 {
-    var rng = random.new(seed)
-    var session = Session.open(Village.invent(edit rng), "Hi ro", "Kirsty, Una, well!", rng)
+    var session = opened("Kirsty, Una, well!", invented_tales(seed), seed)
     first = session.neighbors_teases()
     session.lead("Morag, Kirsty, now!")
     counts.add((first, session.neighbors_teases() - first))
@@ -271,7 +273,7 @@ expect first_feeling(:morag, "Mairi is a fool, Morag is kind") == :warmed
 expect first_feeling(:una, "Morag snores, Una is kind, Morag is a hag") == :warmed
 
 test "a reply is one verse, which counts as joining in and changes nobody's mood" {
-  var session = opened("Thump the cloth along")
+  var session = opened(five_beats)
   session.lead("Morag, and Una?")
   expect session.singers() == [leader, leader, :morag]
   expect session.wills() == [6, 6, 6, 6, 6]  // Left out, Morag would be restless by now.
@@ -279,12 +281,9 @@ test "a reply is one verse, which counts as joining in and changes nobody's mood
 }
 
 test "the woman asked leaves another be just when she's flagging or wants a rest" {
-  village = Village {
-    tales: [Tale { about: :effie, deed: :goat, is_sore: false, witnesses: [:una] }],
-  }
-
+  tales: List<Tale> = [Tale { about: :effie, deed: :goat, is_sore: false, witnesses: [:una] }]
   (change, was_teased) = each((-2, false), (-3, false), (0, true))
-  var session = Session.open(village, "Hi ro", "Thump the cloth along", random.new(1))
+  var session = opened(five_beats, tales)
   session.moods[seat(:effie)].shift(change)
   if was_teased { _ = session.moods[seat(:effie)].take_tease(:banter, 1) }
   session.lead("Una, and Effie?")
@@ -295,8 +294,7 @@ test "the woman asked leaves another be just when she's flagging or wants a rest
 test "a reply leaves room for the round's two diversions and challenges" {
   var most = 0
   for seed in 0..40 {
-    var rng = random.new(seed)
-    session = Session.open(Village.invent(edit rng), "Hi ro", "Morag, and Kirsty?", rng)
+    session = opened("Morag, and Kirsty?", invented_tales(seed), seed)
     most = max(most, session.neighbors_teases())
   }
 
@@ -306,8 +304,7 @@ test "a reply leaves room for the round's two diversions and challenges" {
 test "a woman who keeps her friend's secret sounds just like one who never saw it" (seed: u32) {
   secret = Tale { about: :effie, deed: :cake, is_sore: true, witnesses: [] }
   heard = [secret, Tale { ..secret, witnesses: [:morag] }].map(tale => {
-    var session =
-      Session.open(Village { tales: [tale] }, "Hi ro", "Morag, and Effie?", random.new(seed))
+    var session = opened("Morag, and Effie?", [tale], seed)
     session.pass()
     session.lead("Morag, herring, O")
     session.take_events()
@@ -317,7 +314,7 @@ test "a woman who keeps her friend's secret sounds just like one who never saw i
 }
 
 test "a question that finishes the cloth still gets its reply" {
-  var session = opened("Thump the cloth along")
+  var session = opened(five_beats)
   session.laughs = 58
   session.lead("Morag, and Una?")
   expect session.singers() == [leader, leader, :morag] and session.outcome() == :done
@@ -332,19 +329,15 @@ test "the leader who owes an answer can't ask, in any number of beats" {
 const una_against_morag = Grudge { bearer: :una, against: :morag }
 const unas_bannock = Tale { about: :una, deed: :bannock, is_sore: true, witnesses: [:morag] }
 
-fn opened_among(tales: List<Tale>, seed: u32 = 1) -> Session {
-  Session.open(Village { tales }, "Hi ro", "Thump the cloth and pass it on", random.new(seed))
-}
-
 test "a neighbor's telling that stings starts a grudge, asked for or not" (seed: u32) {
-  var session = opened_among([unas_bannock], seed)
+  var session = opened(seven_beats, [unas_bannock], seed)
   if each(true, false) { session.lead("Morag, what of Una, then?") } else { session.pass() }
   expect session.grudges == [una_against_morag]
   expect session.take_events().last_items(2) == [:felt(:una, :stung), :begrudged(una_against_morag)]
 }
 
 test "the leader's tease starts no grudge, and nor does a sore tale of a merry woman" {
-  var stung = opened_among([unas_bannock]), merry = opened_among([unas_bannock])
+  var stung = opened(seven_beats, [unas_bannock]), merry = opened(seven_beats, [unas_bannock])
   stung.lead("Una burnt her bannocks black")
   merry.moods[seat(:una)].shift(2)
   merry.lead("Morag, what of Una, then?")
@@ -353,7 +346,7 @@ test "the leader's tease starts no grudge, and nor does a sore tale of a merry w
 }
 
 test "praise of both ends their grudges both ways and no other, even if they're sated" {
-  var session = opened_among([])
+  var session = opened(seven_beats, [])
   if each(true, false) { session.lead("Una and Morag are dear") }
   morag_against_una = Grudge { bearer: :morag, against: :una }
   other = Grudge { bearer: :effie, against: :una }
@@ -365,7 +358,7 @@ test "praise of both ends their grudges both ways and no other, even if they're 
 }
 
 test "a grudge outlasts praise of each woman alone, a tease of both, and a pass" {
-  var session = opened_among([])
+  var session = opened(seven_beats, [])
   session.grudges = [una_against_morag]
   session.lead("Una has a heart of gold")
   session.lead("Morag has a heart of gold")
@@ -376,7 +369,7 @@ test "a grudge outlasts praise of each woman alone, a tease of both, and a pass"
 }
 
 test "the song can be won with grudges standing, and the closing words say whose" {
-  var session = opened_among([])
+  var session = opened(seven_beats, [])
   session.grudges = [una_against_morag, Grudge { bearer: :effie, against: :una }]
   session.laughs = cloth_work
   session.shift_all(each(-3, 0, 4))
@@ -387,7 +380,7 @@ test "the song can be won with grudges standing, and the closing words say whose
 }
 
 test "the laughs of a woman with a grudge do no work, though her verses do" {
-  var session = opened_among([])
+  var session = opened(seven_beats, [])
   session.grudges = [una_against_morag]
   session.lead("Una talks to all her hens")
   expect session.take_events().has(:felt(:una, :amused)) and session.work_done() == 3
@@ -399,7 +392,7 @@ test "the laughs of a woman with a grudge do no work, though her verses do" {
 }
 
 test "the laughs of the woman against whom it's borne still do" {
-  var session = opened_among([])
+  var session = opened(seven_beats, [])
   session.grudges = [una_against_morag]
   session.lead("Morag talks to all her hens")
   expect session.work_done() == 4
@@ -415,7 +408,7 @@ const seen_by_una: List<Tale> = [
 fn unas_targets(tales: List<Tale>, play: fn(edit Session)) -> Set<Person> {
   var targets = Set<Person>()
   for seed in 0..40 {
-    var session = opened_among(tales, u32(seed))
+    var session = opened(seven_beats, tales, seed)
     play(edit session)
     if session.song.verses.first_where(verse => verse.singer == :una and verse.teases != [])
         is some(verse) {
@@ -460,7 +453,7 @@ test "hearsay of that woman comes before a tale of another, and that before noth
 
 test "asked about that woman and no other, she tells the sore tale first" {
   sore = Tale { about: :morag, deed: :pipe, is_sore: true, witnesses: [:una, leader] }
-  var session = opened_among(seen_by_una + [sore])
+  var session = opened(seven_beats, seen_by_una + [sore])
   grudge = each(
     una_against_morag,
     Grudge { bearer: :una, against: :effie },
@@ -481,7 +474,7 @@ fn Session.finish(edit self) -> List<Verse> {
 }
 
 test "she who hasn't sung brings the song home, or else she whose last verse is the earliest" {
-  var session = opened("Thump the cloth along")
+  var session = opened(five_beats)
   (sung, singer) = each<(List<Person>, Person)>(
     ([], :morag),
     ([:morag, :ishbel], :effie),
@@ -514,10 +507,18 @@ test "praise, a question or the leader's own name is brought home with no reply"
   expect session.finishing_singers() == [:morag]
 }
 
-test "a friend is passed over for a word of the sore tale anywhere, in a line that names her friend" {
+test "a woman is passed over just when the first line has her friend's name and sore tale" {
   (friend, about) =
     each<(Person, Person)>((:morag, :effie), (:effie, :morag), (:kirsty, :una), (:una, :kirsty))
+  sore = Tale { about, deed: :cake, is_sore: true, witnesses: [] }
+  queue = [friend] + neighbors.filter(other => other != friend)
+
+  // A * stands for the name, and a # for the deed.
   form = each(
+    "* #",
+    "* the hag #",
+    "* rode a goat and #",
+    "* rode a goat, Ishbel #",
     "You #, *, and rode the goat to town",
     "Who #? *, and rode the goat to town",
     "* #, bless her",
@@ -530,31 +531,16 @@ test "a friend is passed over for a word of the sore tale anywhere, in a line th
   for (deed, name, is_passed_over) in [
     ("ate the cake", about.called, true),
     ("ate the puddin'", about.called, true),
+    ("bakes the finest cake", about.called, true),
     ("ate the hens", about.called, false),
+    ("rode a goat", about.called, false),
+    ("is a hag", about.called, false),
     ("ate the cake", "Mairi", false),
   ] {
     line = form.replace("#", deed).replace("*", name)
-    village = Village { tales: [Tale { about, deed: :cake, is_sore: true, witnesses: [] }] }
-    var session = Session.open(village, "Hi ro", line, random.new(1))
-    for person in [friend] + neighbors.filter(other => other != friend) {
-      session.sing(person, :work)
-    }
-
-    expect (line, session.finishing_singers()[0] != friend) == (line, is_passed_over)
+    var session = opened(line, [sore])
+    for person in queue { session.sing(person, :work) }
+    expect (line, session.finishing_singers()[0])
+      == (line, queue[if is_passed_over { 1 } else { 0 }])
   }
-}
-
-test "a woman is passed over just when the first line has her friend's name and sore tale" {
-  (line, singer) = each<(Str, Person)>(
-    ("Effie ate the cake", :ishbel),
-    ("Effie the hag ate the cake", :ishbel),
-    ("Effie rode a goat and ate the cake", :ishbel),
-    ("Effie rode a goat", :morag),
-    ("Effie is a hag", :morag),
-    ("Effie bakes the finest cake", :ishbel),
-    ("Effie rode a goat, Una ate the cake", :ishbel),
-  )
-  var session = opened(line)
-  for person in [Person.morag, :ishbel, :effie, :kirsty, :una] { session.sing(person, :work) }
-  expect session.finishing_singers()[0] == singer
 }

@@ -4,19 +4,22 @@ const goat = Tale { about: :morag, deed: :goat, is_sore: false, witnesses: [:una
 const cake = Tale { about: :effie, deed: :cake, is_sore: true, witnesses: [:morag] }
 const herring = Gossip { about: :morag, deed: none, word: "herring" }
 
-fn opened_with(gossip: Gossip) -> Song {
-  opening = Verse { singer: leader, words: "La la la la la la la", teases: [gossip] }
-  Song.open(Village { tales: [goat, cake] }, "Hi ro", opening)
+fn leaders_verse(teases: List<Gossip>) -> Verse {
+  Verse { singer: leader, words: "La la la la la la la", teases }
+}
+
+fn opened(teases: List<Gossip>, tales: List<Tale> = [goat, cake]) -> Song {
+  Song.open(Village { tales }, "Hi ro", leaders_verse(teases))
 }
 
 fn first_barb(gossip: Gossip) -> Barb? {
-  song = opened_with(gossip)
+  song = opened([gossip])
   song.due().map(due => barb(song, due))
 }
 
 // Returns the different answers that a hundred tries give.
 fn answers(gossip: Gossip, feeling: Feeling) -> Set<Text> {
-  song = opened_with(gossip)
+  song = opened([gossip])
   var rng = random.new(1), found = Set<Text>()
   for _ in 0..100 {
     found.add("{answer(song, gossip, feeling, edit rng)}".cut('(').0)
@@ -36,7 +39,7 @@ test "she may own a true tale, and never a false one" {
 
 test "only a witness can challenge a denial, and then there's nothing for it but to confess" {
   gossip = gossip_of(:morag, :goat)
-  var song = opened_with(gossip), rng = random.new(1)
+  var song = opened([gossip]), rng = random.new(1)
   expect witness(song, :morag, :goat, Person.all) is none
 
   sing(edit song, :morag, :deny(gossip), edit rng)
@@ -54,7 +57,7 @@ test "banter can draw out a tale, but not a sore one" {
 }
 
 test "a witness holds her tongue until its subject has answered" (seed: u32) {
-  var song = opened_with(herring), rng = random.new(seed)
+  var song = opened([herring]), rng = random.new(seed)
   expect tease(song, :una, [:morag], false, edit rng) is none
 
   sing(edit song, :morag, :deny(herring), edit rng)
@@ -63,7 +66,7 @@ test "a witness holds her tongue until its subject has answered" (seed: u32) {
 }
 
 test "someone who saw nothing can only repeat what she heard, and only once" (seed: u32) {
-  var song = opened_with(herring), rng = random.new(seed)
+  var song = opened([herring]), rng = random.new(seed)
   sing(edit song, :morag, :deny(herring), edit rng)
   expect tease(song, :kirsty, Person.all, true, edit rng) == :repeat(herring)
 
@@ -75,15 +78,14 @@ test "someone who saw nothing can only repeat what she heard, and only once" (se
 
 test "a cruel word never comes round as hearsay" (seed: u32) {
   insult = Gossip { ..herring, is_cruel: true }
-  opening = Verse { singer: leader, words: "La la la la la la la", teases: [insult] }
-  var song = Song.open(Village { tales: [] }, "Hi ro", opening), rng = random.new(seed)
+  var song = opened([insult], []), rng = random.new(seed)
   sing(edit song, :morag, :protest(insult), edit rng)
   expect tease(song, :una, Person.all, true, edit rng) is none
 }
 
 test "a witness doesn't tell a tale afresh once it has been answered" (seed: u32) {
   gossip = gossip_of(:morag, :goat)
-  var song = opened_with(gossip), rng = random.new(seed)
+  var song = opened([gossip]), rng = random.new(seed)
   sing(edit song, :morag, :confess(:goat), edit rng)
   expect tease(song, :una, [:morag], false, edit rng) == :repeat(gossip)
 }
@@ -95,23 +97,21 @@ test "a woman passes over her friend's sore tale, and nobody else's" (seed: u32)
   is_sore = each(true, false)
   is_quiet = is_sore and (pair == "Effie Morag" or pair == "Kirsty Una")
 
-  tales = Village { tales: [Tale { about, deed: :cake, is_sore, witnesses: [singer] }] }
-  opening = Verse { singer: leader, words: "La la la la la la la" }
-  var song = Song.open(tales, "Hi ro", opening), rng = random.new(seed)
+  tale = Tale { about, deed: :cake, is_sore, witnesses: [singer] }
+  var song = opened([], [tale]), rng = random.new(seed)
   expect (tease(song, singer, [about], true, edit rng) is none) == is_quiet
   expect (witness(song, about, :cake, [singer]) is none) == is_quiet
 
   // Once the leader has sung it, in a word of her own, it's hearsay.
   gossip = Gossip { about, deed: :cake, word: "pudding" }
-  song.sing(Verse { ..opening, teases: [gossip] })
+  song.sing(leaders_verse([gossip]))
   sing(edit song, about, :protest(gossip), edit rng)
   expect (tease(song, singer, [about], true, edit rng) is none) == is_quiet
 }
 
 // Asks Ishbel about Morag until she has nothing to tell, and returns her replies.
 fn replies(tales: List<Tale>) -> List<Meaning> {
-  opening = Verse { singer: leader, words: "La la la la la la la" }
-  var song = Song.open(Village { tales }, "Hi ro", opening), rng = random.new(1)
+  var song = opened([], tales), rng = random.new(1)
   var sung = List<Meaning>()
   loop {
     meaning = reply(song, :ishbel, :morag, false, edit rng)
@@ -138,7 +138,7 @@ test "a reply is the tale that the leader doesn't know, then a harmless one, the
 }
 
 test "a reply is hearsay only when she has no tale, and then only once" (seed: u32) {
-  var song = opened_with(herring), rng = random.new(seed)
+  var song = opened([herring]), rng = random.new(seed)
   sing(edit song, :morag, :deny(herring), edit rng)
   expect reply(song, :una, :morag, false, edit rng) == :tell(:morag, :goat)
   expect reply(song, :kirsty, :effie, false, edit rng) == :tell_nothing
@@ -152,7 +152,7 @@ test "a reply is hearsay only when she has no tale, and then only once" (seed: u
 test "at the last she confesses just what she has owned before, and protests at a cruel word" {
   gossip = gossip_of(:morag, :goat)
   first = each(Meaning.confess(:goat), :unburden(:goat), :deny(gossip), :brush_off(gossip))
-  var song = opened_with(gossip), rng = random.new(1)
+  var song = opened([gossip]), rng = random.new(1)
   sing(edit song, :morag, first, edit rng)
   has_owned = first is :confess(_) | :unburden(_)
   expect last_answer(song, gossip) == if has_owned { Meaning.confess(:goat) } else { :deny(gossip) }
