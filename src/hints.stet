@@ -5,7 +5,7 @@ import ./deeds { Deed }
 import ./meter { Drafts }
 import ./mood { Mood }
 import ./session { Session }
-import ./song { Question, Song, gossip_of }
+import ./song { Question, Song }
 import ./village { Person, leader }
 
 // Repeats a line of hers only if she has sung every line that could be suggested.
@@ -61,7 +61,7 @@ fn safe_deed(song: Song, mood: Mood) -> Deed? {
       tale.about == mood.person
         and tale.is_known_to(leader)
         and (mood.is_merry() or not tale.is_sore)
-        and song.times_answered(gossip_of(tale.about, tale.deed)) == 0
+        and not song.has_come_up(tale)
     })
     .map(tale => tale.deed)
 }

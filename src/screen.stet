@@ -5,7 +5,7 @@ import ./compose
 import ./deeds
 import ./mood { Feeling, Will }
 import ./session { Event, Grudge, Outcome, Refusal, Session, cloth_work }
-import ./song { Song, Verse, affirms, gossip_of }
+import ./song { Song, Verse, affirms }
 import ./village { Person, Tale, Village, leader, neighbors }
 
 pub const welcome = """
@@ -110,7 +110,7 @@ fn note(tale: Tale, song: read Song?) -> Text {
       return " (heard from {teller.called})"
     }
 
-    if sung.times_answered(gossip_of(tale.about, tale.deed)) > 0 { return " (sung)" }
+    if sung.has_come_up(tale) { return " (sung)" }
   }
 
   if tale.is_sore { " (a sore point)" } else { "" }

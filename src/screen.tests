@@ -1,7 +1,7 @@
 import random
 import ./listen
 import ./singers
-import ./song { Meaning }
+import ./song { Meaning, gossip_of }
 
 test "the player is shown only what she knows, and which of it has been sung" {
   village = Village {

@@ -212,11 +212,7 @@ fn untold_deed(song: Song, singer: Person) -> Deed? {
   claim if result is some(deed) { song.village.knows(singer, singer, deed) }
 
   song.village.tales
-    .first_where(tale => {
-      tale.about == singer
-        and not tale.is_sore
-        and song.times_answered(gossip_of(singer, tale.deed)) == 0
-    })
+    .first_where(tale => tale.about == singer and not tale.is_sore and not song.has_come_up(tale))
     .map(tale => tale.deed)
 }
 
@@ -283,7 +279,7 @@ fn choose(choices: [Choice], edit rng: random.Rng) -> Meaning? {
 // She saw it, it hasn't come up in the song, and it wouldn't shame a friend.
 fn can_tell(song: Song, singer: Person, tale: Tale) -> Bool {
   tale.is_known_to(singer)
-    and song.times_answered(gossip_of(tale.about, tale.deed)) == 0
+    and not song.has_come_up(tale)
     and not song.village.is_kept_quiet(singer, tale.about, tale.deed)
 }
 

@@ -267,6 +267,11 @@ pub fn Song.times_answered(self, gossip: Gossip) -> Int {
   })
 }
 
+// Whether its woman has answered a tease with this tale, even by denying it, or has owned up to it.
+pub fn Song.has_come_up(self, tale: Tale) -> Bool {
+  @times_answered(gossip_of(tale.about, tale.deed)) > 0
+}
+
 // Returns the first neighbor who told this tale, vouched for it or confessed it.
 pub fn Song.first_teller(self, tale: Tale) -> Person? {
   claim (result is none) == every verse in @verses { not affirms(verse, tale) }
