@@ -5,8 +5,8 @@ import ./deeds { Deed }
 import ./listen
 import ./mood { Barb, Feeling }
 import ./song {
-  Gossip, Manner, Meaning, Song, Tease, Verse, are_friends, betrays, gives_back, gossip_of,
-  has_source, is_reply, was_sung,
+  Gossip, Meaning, Song, Tease, Verse, are_friends, betrays, gives_back, gossip_of, has_source,
+  is_reply, was_sung,
 }
 import ./village { Person, Tale, Village, friend, leader, neighbors }
 import ./vocabulary
@@ -84,17 +84,8 @@ pub fn sing(edit song: Song, singer: Person, meaning: Meaning, edit rng: random.
   var teases = List<Gossip>()
   if teased_by(meaning) is some(gossip) { teases.push(gossip) }
 
-  manner = if meaning is :vouch(_, _) { Manner.eyewitness } else { Manner.playful }
-
   // allow(slow-guard): counting the finished words again is what keeps a verse on the beat.
-  song.sing(Verse {
-    singer,
-    words,
-    meaning,
-    teases,
-    mentions: mentioned_by(singer, meaning),
-    manner,
-  })
+  song.sing(Verse { singer, words, meaning, teases, mentions: mentioned_by(singer, meaning) })
 }
 
 // The words name her friend, and have a key word of that friend's sore tale somewhere.
@@ -154,7 +145,7 @@ pub fn last_answer(song: Song, gossip: Gossip) -> Meaning {
 
 pub fn barb(song: Song, tease: Tease) -> Barb {
   if tease.gossip.is_cruel { return :cruelty }
-  if tease.manner is :eyewitness { return :testimony }
+  if tease.is_testimony { return :testimony }
   if song.times_answered(tease.gossip) > 0 { return :old_news }
   deed = tease.gossip.deed else return :banter
   tale = song.village.tale(tease.gossip.about, deed) else return :invention

@@ -10,8 +10,6 @@ pub data Gossip { about: Person, deed: Deed?, word: Text?, is_cruel: Bool = fals
 // The leader asks one neighbor about another.
 pub data Question { asked: Person, about: Person }
 
-pub type Manner = playful | eyewitness
-
 // What a neighbor can mean by a verse. Only the meanings that hold a Deed put one into words. The
 // others can give nothing away but the word that they throw back.
 pub type Meaning =
@@ -37,15 +35,14 @@ pub data Verse {
   meaning: Meaning? = none,   // A verse in the leader's own words has none, whoever sings it.
   teases: List<Gossip> = [],  // Each woman in here is owed an answering verse.
   mentions: Gossip? = none,   // What the singer says about herself, to own it or to deny it.
-  manner: Manner = :playful,
   question: Question? = none,
 }
 
 // Gossip in the neighbors' own words for a deed.
 pub fn gossip_of(about: Person, deed: Deed) -> Gossip { Gossip { about, deed, word: deed.topic } }
 
-// A tease that's waiting for its answer.
-pub data Tease { by: Person, gossip: Gossip, manner: Manner }
+// A tease that's waiting for its answer. It's testimony if its singer vouched for what she saw.
+pub data Tease { by: Person, gossip: Gossip, is_testimony: Bool }
 
 pub type Song {
   pub readonly village: Village,
@@ -207,7 +204,8 @@ pub fn Song.open(take village: Village, take refrain: Text, take opening: Verse)
 }
 
 fn teases_in(verse: Verse) -> List<Tease> {
-  verse.teases.map(gossip => Tease { by: verse.singer, gossip, manner: verse.manner })
+  is_testimony = verse.meaning is some(:vouch(_, _))
+  verse.teases.map(gossip => Tease { by: verse.singer, gossip, is_testimony })
 }
 
 // It's the same song in the same village, and no verse has been changed or taken back.

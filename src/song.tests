@@ -17,7 +17,7 @@ fn Song.queue(self) -> List<Person> { @waiting.map(tease => tease.gossip.about) 
 
 test "those who are teased answer in the order that they were named" {
   var song = teasing_two()
-  expect song.due() == Tease { by: leader, gossip: banter(:morag), manner: :playful }
+  expect song.due() == Tease { by: leader, gossip: banter(:morag), is_testimony: false }
 
   song.sing(denial(banter(:morag)))
   expect song.queue() == [:una]
