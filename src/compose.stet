@@ -4,7 +4,7 @@
 // a weak beat, and one that trails after starts on a weak beat.
 import random
 import unicode
-import ./deeds { Deed, reworded }
+import ./deeds { Deed, with_possessive }
 import ./meter { Drafts }
 import ./song { Gossip, Meaning, Question }
 import ./village { Person }
@@ -106,7 +106,7 @@ pub fn drafts(meaning: Meaning, line: Drafts) -> Drafts {
       "Lean in close and listen: ",
     ])
       .then(["{about.called} "])
-      .then(deed.phrases())
+      .then(deed.versions())
       .ornament([
         ", she did",
         ", my dears",
@@ -123,7 +123,7 @@ pub fn drafts(meaning: Meaning, line: Drafts) -> Drafts {
         "don't you fib, for I was there",
         "I was just behind the wall",
       ])
-      .if_room(": you {reworded(deed.phrases()[0], "your")}")
+      .if_room(": you {with_possessive(deed.versions()[0], "your")}")
       .ornament([", you did", ", my dear", ", as plain as day"])
     :repeat(gossip) => line.if_room(echo(gossip))
       .then(["{gossip.about.called}, "])
@@ -274,8 +274,8 @@ pub fn drafts(meaning: Meaning, line: Drafts) -> Drafts {
 }
 
 fn own_up(line: Drafts, deed: Deed, openings: [Str]) -> Drafts {
-  phrases = deed.phrases().map(phrase => reworded(phrase, "my"))
-  line.then(openings).then(phrases.map(phrase => phrase[..]))
+  own = deed.versions().map(version => with_possessive(version, "my"))
+  line.then(openings).then(own.map(version => version[..]))
 }
 
 // Throws a word back as a question, as in "Herring? ".

@@ -1,6 +1,6 @@
 // The things that a woman of the village might have done, and the words for them.
 
-// The topic is one word that says no more than any of the deed's phrases does.
+// The topic is one word that says no more than any of the deed's versions does.
 pub table Deed | topic: Str {
   kiss         | "kisses"
   whisky       | "whisky"
@@ -23,13 +23,13 @@ pub table Deed | topic: Str {
 }
 
 // Returns the ways to sing a deed, shortest first. They're in the past tense, so they can follow
-// "I" as well as a name. Each begins and ends on a stress, so that it scans beside other phrases.
-pub fn Deed.phrases(self) -> List<Str> { wordings(self).lines() }
+// "I" as well as a name. Each begins and ends on a stress, so that it scans beside other words.
+pub fn Deed.versions(self) -> List<Str> { versions_by_line(self).lines() }
 
 // Returns the deed told in full.
-pub fn Deed.story(self) -> Str { @phrases().last() else panic("every deed has a phrase") }
+pub fn Deed.story(self) -> Str { @versions().last() else panic("every deed has a version") }
 
-fn wordings(deed: Deed) -> Str {
+fn versions_by_line(deed: Deed) -> Str {
   match deed {
     :kiss => """
       stole a kiss
@@ -142,5 +142,7 @@ fn wordings(deed: Deed) -> Str {
   }
 }
 
-// Rewords a phrase to follow "I" or "you", given "my" or "your".
-pub fn reworded(phrase: Str, possessive: Str) -> Text { phrase.replace(" her ", " {possessive} ") }
+// Makes a version fit to follow "I" or "you", given "my" or "your".
+pub fn with_possessive(version: Str, possessive: Str) -> Text {
+  version.replace(" her ", " {possessive} ")
+}

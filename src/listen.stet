@@ -252,7 +252,7 @@ fn declares_love(phrase: Phrase, at: Int) -> Bool {
 
 // They have no spaces, so that one still matches when a hyphen has split a word ("Sun-day best").
 const tale_wordings: List<Text> =
-  Deed.all.flat_map(deed => deed.phrases().map(phrase => phrase.lower_ascii().replace(" ", "")))
+  Deed.all.flat_map(deed => deed.versions().map(version => version.lower_ascii().replace(" ", "")))
 
 // Whether the word is inside the game's own wording of a tale, as in "poached the laird's best
 // fish".

@@ -70,10 +70,10 @@ fn tales_in(line: Str) -> List<(Person, Deed?)> {
 test "a tale, worded in any way that /who or /hint can give it, is heard as that tale" {
   deed = each(Deed.all)
   var lines = compose.drafts(:tell(:effie, deed), Drafts(1000, "")).drafts.map(draft => draft.words)
-  for phrase in deed.phrases() {
-    lines.push("Effie, you {deeds.reworded(phrase, "your")}")
-    lines.push("Effie and I {phrase}")
-    lines.push("Aye, I {deeds.reworded(phrase, "my")}, Effie")
+  for version in deed.versions() {
+    lines.push("Effie, you {deeds.with_possessive(version, "your")}")
+    lines.push("Effie and I {version}")
+    lines.push("Aye, I {deeds.with_possessive(version, "my")}, Effie")
   }
 
   for line in lines {
@@ -85,8 +85,12 @@ expect hear("Una tum-bled in the bog in Sun-day best") == tease(:una, :bog, "bog
 expect hear("Una poached the best fish") == Heard { praised: [:una] }
 
 test "a kind word outside a tale's own wording is praise, even one that's inside it too" {
-  phrase = each(each(Deed.all).phrases())
-  for line in ["Bonnie Effie {phrase}", "Effie {phrase}, the best", "Effie {phrase}, I love her"] {
+  version = each(each(Deed.all).versions())
+  for line in [
+    "Bonnie Effie {version}",
+    "Effie {version}, the best",
+    "Effie {version}, I love her",
+  ] {
     expect (line, hear(line)) == (line, Heard { praised: [:effie] })
   }
 }

@@ -80,7 +80,7 @@ pub fn acquaintance(village: Village, song: read Song?) -> Text {
     lines.push("{person.called} {person.nature}. You know that {who}")
     for tale in known_tales(village, song) {
       if tale.about == person {
-        lines.push("    {deeds.reworded(tale.deed.story(), possessive)}{note(tale, song)}")
+        lines.push("    {deeds.with_possessive(tale.deed.story(), possessive)}{note(tale, song)}")
       }
     }
   }

@@ -54,7 +54,7 @@ fn expect_loyal(verse: Printed, village: Village) {
   for tale in sore_tales_of_friend(verse.singer, village).filter(tale => tale.about == about) {
     expect not verse.reading.deeds.has(tale.deed)
     if verse.reading.echo is some(word) {
-      expect word != tale.deed.topic and not by_hand.words(tale.deed.phrases()[0]).has(word)
+      expect word != tale.deed.topic and not by_hand.words(tale.deed.versions()[0]).has(word)
     }
   }
 }

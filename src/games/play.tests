@@ -71,7 +71,7 @@ pub type Move =
 
 pub fn Play.make(edit self, move: Move) {
   match move {
-    :tell(person, deed) => @sing("{person.called} {deed.phrases()[0]}")
+    :tell(person, deed) => @sing("{person.called} {deed.versions()[0]}")
     :tell_two(first, second, deed) => @sing("{first.called} {second.called} {deed.topic}")
     :banter(person) => @sing("{person.called}, herring")
     :praise(person) => @sing("{person.called} is kind")

@@ -64,7 +64,7 @@ test "a song keeps the rules when it's brought home, whatever its first line say
     about = neighbors[seed % 5]
     other = neighbors[(seed + 1 + seed / 5) % 5]
     tales = village_of(Game(u32(seed))).tales.filter(tale => tale.about == about)
-    (sore, harmless) = (tales[0].deed.phrases()[0], tales[1].deed.phrases()[0])
+    (sore, harmless) = (tales[0].deed.versions()[0], tales[1].deed.versions()[0])
     (opening, end) = match kind {
       0 => ("{about.called} {sore}", "")
       1 => ("{about.called} {harmless}", "")
