@@ -23,12 +23,20 @@ table cues(deed: Deed) -> Str {
   :tea     => "tea teacup fortune"
 }
 
-pub fn is_cue(word: Str, deed: Deed) -> Bool { has_form(cues(deed), word) }
+const deed_by_cue: Map<Text, Deed> =
+  Map.of_pairs(Deed.all.flat_map(deed => forms(cues(deed)).map(cue => (cue, deed))))
+
+// No word is a cue for two deeds.
+pub fn deed_cued_by(word: Str) -> Deed? { deed_by_cue.get(word) }
+
+pub fn is_cue(word: Str, deed: Deed) -> Bool { deed_cued_by(word) == deed }
 
 const cruel_words =
   "ugly stupid hag witch fool idiot stink stank filthy liar slut whore bitch useless"
 
-pub fn is_cruel(word: Str) -> Bool { has_form(cruel_words, word) }
+const cruel_forms: Set<Text> = Set.of(forms(cruel_words))
+
+pub fn is_cruel(word: Str) -> Bool { cruel_forms.has(word) }
 
 const kind_words = """
   kind kinder kindly kindness bonnie bonny fair fairer sweet sweeter sweetly lovely dear darling
@@ -66,11 +74,16 @@ pub fn is_not(word: Str) -> Bool { has_word(not_words, word) or word.ends_with("
 pub fn is_but(word: Str) -> Bool { has_word("but while though", word) }
 
 // Whether a word makes more than banter of a remark.
-pub fn sets_tone(word: Str) -> Bool {
-  is_cruel(word) or is_kind(word) or Deed.all.any(deed => is_cue(word, deed))
-}
+pub fn sets_tone(word: Str) -> Bool { is_cruel(word) or is_kind(word) or deed_by_cue.has(word) }
 
-pub fn is_key_word(word: Str) -> Bool { sets_tone(word) or is_yes(word) or is_no(word) }
+// The words that set a tone, or say yes or no.
+const key_words: Set<Text> = Set.of(
+  deed_by_cue.keys()
+    + cruel_forms.keys()
+    + "{kind_words} {yes_words} {no_words} {not_words}".words().map(word => "{word}")
+)
+
+pub fn is_key_word(word: Str) -> Bool { key_words.has(word) }
 
 // Returns the key word that this spells. It may have an apostrophe for one inner letter, and for
 // the "g" of "-ing".
@@ -79,16 +92,24 @@ pub fn in_full(spelling: Str) -> Text? { full_spellings.get(spelling) }
 // These only look like key words with a letter dropped, such as "seals" and "peats".
 const everyday_words = "sea's sun's sin's pea's burn's coo's boa's lair's fiddle's bea's stan's"
 
-const full_spellings: Map<Text, Text> = by_spelling(key_words())
+// Where two key words shorten alike, a form of one of these is heard. So "ha's" is "hats" and not
+// "hags", and "dr'nk" is "drunk".
+const likelier_words = "hat drunk gold stank sunk write"
 
-// Where two words shorten alike, the later wins, so "ha's" is "hats" and not "hags".
+const full_spellings: Map<Text, Text> = by_spelling(shortenable_words())
+
+// A key word can't be both misspelled and shortened, so "dance'd" isn't "danceed".
+fn shortenable_words() -> List<Text> {
+  key_words.keys().filter(word => not word.ends_with("eed") and not word.ends_with("eing"))
+    + yes_idioms.map(((first, _)) => "{first}")
+}
+
 fn by_spelling(words: [Text]) -> Map<Text, Text> {
+  likelier = forms(likelier_words)
   var spellings = Map<Text, Text>()
   for word in words {
-    for short in elisions(word) { spellings[short] = word }
-    if word.ends_with("ing") {
-      clipped = word[..word.size - 1]
-      for short in elisions(clipped) + [clipped] { spellings["{short}'"] = word }
+    for short in short_spellings(word) {
+      if not spellings.has(short) or likelier.has(word) { spellings[short] = word }
     }
   }
 
@@ -97,26 +118,17 @@ fn by_spelling(words: [Text]) -> Map<Text, Text> {
   spellings
 }
 
+fn short_spellings(word: Str) -> List<Text> {
+  if not word.ends_with("ing") { return elisions(word) }
+  clipped = word.trim_suffix("g")
+  elisions(word) + (elisions(clipped) + [clipped]).map(short => "{short}'")
+}
+
 // Returns the word with an apostrophe for each of its inner letters in turn.
 fn elisions(word: Str) -> List<Text> {
   var spellings = List<Text>()
   for at in 1..word.size - 1 { spellings.push("{word[..at]}'{word[at + 1..]}") }
   spellings
-}
-
-fn key_words() -> List<Text> {
-  forms(cruel_words)
-    + "{kind_words} {yes_words} {no_words} {not_words}".words().map(word => "{word}")
-    + yes_idioms.map(((first, _)) => "{first}")
-    + Deed.all.flat_map(deed => forms(cues(deed)))
-}
-
-fn forms(list: Str) -> List<Text> {
-  list.words().list().flat_map(stem => {
-    front = stem.trim_suffix("e")
-    guesses: List<Text> = [stem, "{stem}s", "{stem}'s", "{front}es", "{front}ed", "{front}ing"]
-    guesses.filter(word => is_form_of(word, stem))
-  })
 }
 
 // Words that would be no use to throw back as a question.
@@ -134,16 +146,17 @@ pub fn is_small(word: Str) -> Bool {
 
 fn has_word(list: Str, word: Str) -> Bool { list.words().any(listed => listed == word) }
 
-fn has_form(list: Str, word: Str) -> Bool { list.words().any(stem => is_form_of(word, stem)) }
+// Returns each listed word, bare and with each regular ending.
+fn forms(list: Str) -> List<Text> {
+  var found = List<Text>()
+  for stem in list.words() {
+    found.extend([stem, "{stem}s", "{stem}'s", "{stem.trim_suffix("e")}ing"])
+    if stem.ends_with("e") { found.push("{stem}d") }
+    if stem.ends_with("s") or stem.ends_with("h") { found.push("{stem}es") }
 
-fn is_form_of(word: Str, stem: Str) -> Bool {
-  if word.strip_suffix("ing") is some(front) and front == stem.trim_suffix("e") { return true }
-  ending = word.strip_prefix(stem) else return false
-  match ending {
-    "" | "s" | "'s" => true
-    "d" => stem.ends_with("e")
-    "es" => stem.ends_with("s") or stem.ends_with("h")
-    "ed" | "ing" => stem.size > 3 or stem.ends_with("w")  // "Hated" isn't a form of "hat".
-    else => false
+    // "Hated" isn't a form of "hat". A misspelling such as "danceing" is understood.
+    if stem.size > 3 or stem.ends_with("w") { found.extend(["{stem}ed", "{stem}ing"]) }
   }
+
+  found
 }

@@ -16,6 +16,23 @@ test "any kind word beside any word of a tale is praise, unless it's undone or b
   }
 }
 
+test deed_cued_by {
+  "dances"   => some(:dance)
+  "danced"   => some(:dance)
+  "dancing"  => some(:dance)
+  "danceing" => some(:dance)
+  "kisses"   => some(:kiss)
+  "rowed"    => some(:boat)
+  "hat's"    => some(:hat)
+  "hated"    => none
+  "hates"    => none
+}
+
+test "no word is a cue for two deeds" {
+  deed = each(Deed.all)
+  expect forms(cues(deed)).filter(cue => not is_cue(cue, deed)) == []
+}
+
 // Tries every regular ending on every listed word, and keeps those that the table knows.
 fn every_key_word() -> List<Text> {
   others = "{kind_words} {cruel_words} {yes_words} {no_words} {not_words}"
@@ -62,6 +79,11 @@ test "an apostrophe for an inner letter, or for the g of -ing, never changes wha
 }
 
 expect meaning("Una ha's") == meaning("Una hats")
+expect in_full("dr'nk") == "drunk"
+expect in_full("dance'd") is none
+
+// If this fails, two key words shorten alike, and one of them has to go into likelier_words.
+expect by_spelling(shortenable_words().reversed()) == full_spellings
 
 test "nor does it in a turn of speech that means yes" {
   (first, second) = each(yes_idioms)

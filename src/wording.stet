@@ -65,13 +65,15 @@ fn is_apostrophe(c: Char) -> Bool { c is '\'' | '’' }
 
 fn is_hyphen(c: Char) -> Bool { c is '-' | '\u{2010}' | '\u{2011}' }
 
-// "Mo-rag" and "whis-ky" are words that the table knows, but "goat-rider" is heard as two.
+// "Mo-rag", "whis-ky" and "is-n't" are words that the table knows, but "goat-rider" is heard as
+// two.
 fn unhyphenated(word: Str) -> List<Text> {
   pieces = beats.words(word)
   whole = pieces.join("")
   names = pieces.flat_map(names_in)
-  is_one_word = pieces.size > 1
-    and (names_in(whole).size > names.size or (names.is_empty() and vocabulary.is_key_word(whole)))
+  is_known = vocabulary.is_key_word(whole) or vocabulary.is_not(whole)
+  is_one_word =
+    pieces.size > 1 and (names_in(whole).size > names.size or (names.is_empty() and is_known))
   if is_one_word { with_plain_names(whole) } else { pieces.flat_map(with_plain_names) }
 }
 
