@@ -1,5 +1,6 @@
 // Counts the beats in a line of English, at one beat to a syllable. It goes by spelling, so a
 // singer can overrule it: a hyphen splits a beat ("fi-re"), and an apostrophe drops one ("ev'ry").
+// What a word with an apostrophe means is for apostrophes.stet to say.
 import unicode
 
 // Returns the number of beats in a line.
@@ -21,8 +22,12 @@ pub fn words(line: Str) -> List<Text> {
 }
 
 pub fn is_in_word(c: Char) -> Bool {
-  unicode.is_letter(c) or c is '\'' | '’' or is_accent(c) or unicode.is_default_ignorable(c)
+  unicode.is_letter(c) or is_apostrophe(c) or is_accent(c) or unicode.is_default_ignorable(c)
 }
+
+pub fn is_apostrophe(c: Char) -> Bool { c is '\'' | '’' }
+
+pub fn is_hyphen(c: Char) -> Bool { c is '-' | '\u{2010}' | '\u{2011}' }
 
 fn is_accent(c: Char) -> Bool { unicode.category(c) is :nonspacing_mark }
 

@@ -59,7 +59,7 @@ pub fn is_you_or_she(word: Str) -> Bool {
 }
 
 const yes_words = "aye ay yes true did confess admit guilty"
-const yes_idioms: List<(Str, Str)> = [("can't", "deny"), ("cannot", "deny"), ("won't", "lie")]
+pub const yes_idioms: List<(Str, Str)> = [("can't", "deny"), ("cannot", "deny"), ("won't", "lie")]
 const no_words = "nay lie lies false deny"
 const not_words = "no not never ne'er"
 
@@ -77,59 +77,13 @@ pub fn is_but(word: Str) -> Bool { has_word("but while though", word) }
 pub fn sets_tone(word: Str) -> Bool { is_cruel(word) or is_kind(word) or deed_by_cue.has(word) }
 
 // The words that set a tone, or say yes or no.
-const key_words: Set<Text> = Set.of(
+pub const key_words: Set<Text> = Set.of(
   deed_by_cue.keys()
     + cruel_forms.keys()
     + "{kind_words} {yes_words} {no_words} {not_words}".words().map(word => "{word}")
 )
 
 pub fn is_key_word(word: Str) -> Bool { key_words.has(word) }
-
-// Returns the key word that this spells. It may have an apostrophe for one inner letter, and for
-// the "g" of "-ing".
-pub fn in_full(spelling: Str) -> Text? { full_spellings.get(spelling) }
-
-// These only look like key words with a letter dropped, such as "seals" and "peats".
-const everyday_words = "sea's sun's sin's pea's burn's coo's boa's lair's fiddle's bea's stan's"
-
-// Where two key words shorten alike, a form of one of these is heard. So "ha's" is "hats" and not
-// "hags", and "dr'nk" is "drunk".
-const likelier_words = "hat drunk gold stank sunk write"
-
-const full_spellings: Map<Text, Text> = by_spelling(shortenable_words())
-
-// A key word can't be both misspelled and shortened, so "dance'd" isn't "danceed".
-fn shortenable_words() -> List<Text> {
-  key_words.keys().filter(word => not word.ends_with("eed") and not word.ends_with("eing"))
-    + yes_idioms.map(((first, _)) => "{first}")
-}
-
-fn by_spelling(words: [Text]) -> Map<Text, Text> {
-  likelier = forms(likelier_words)
-  var spellings = Map<Text, Text>()
-  for word in words {
-    for short in short_spellings(word) {
-      if not spellings.has(short) or likelier.has(word) { spellings[short] = word }
-    }
-  }
-
-  for word in words { spellings[word] = word }
-  for word in everyday_words.words() { _ = spellings.swap_remove(word) }
-  spellings
-}
-
-fn short_spellings(word: Str) -> List<Text> {
-  if not word.ends_with("ing") { return elisions(word) }
-  clipped = word.trim_suffix("g")
-  elisions(word) + (elisions(clipped) + [clipped]).map(short => "{short}'")
-}
-
-// Returns the word with an apostrophe for each of its inner letters in turn.
-fn elisions(word: Str) -> List<Text> {
-  var spellings = List<Text>()
-  for at in 1..word.size - 1 { spellings.push("{word[..at]}'{word[at + 1..]}") }
-  spellings
-}
 
 // Words that would be no use to throw back as a question.
 const small_words = """
@@ -147,7 +101,7 @@ pub fn is_small(word: Str) -> Bool {
 fn has_word(list: Str, word: Str) -> Bool { list.words().any(listed => listed == word) }
 
 // Returns each listed word, bare and with each regular ending.
-fn forms(list: Str) -> List<Text> {
+pub fn forms(list: Str) -> List<Text> {
   var found = List<Text>()
   for stem in list.words() {
     found.extend([stem, "{stem}s", "{stem}'s", "{stem.trim_suffix("e")}ing"])

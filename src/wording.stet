@@ -1,6 +1,7 @@
 // Finds the words that the table hears in a line, however the player has spelled them to fit the
 // beat.
 import unicode
+import ./apostrophes { names_spelled_by }
 import ./beats
 import ./village { Person }
 import ./vocabulary
@@ -39,66 +40,24 @@ pub fn is_just_name(text: Str, person: Person) -> Bool {
 
 fn words(line: Str) -> Phrase {
   unicode
-    .split_where(line, c => not (beats.is_in_word(c) or is_hyphen(c)))
-    .flat_map(word => unhyphenated(spelled_out(word)))
+    .split_where(line, c => not (beats.is_in_word(c) or beats.is_hyphen(c)))
+    .flat_map(word => unhyphenated(apostrophes.spelled_out(word)))
 }
 
-// Gives a key word back the letter that an apostrophe stands for, as in "gen'rous" or "a-kissin'".
-fn spelled_out(word: Str) -> Text {
-  if not word.chars.any(is_apostrophe) { return word }
-  pieces = unicode.split_where(word, is_hyphen)
-  key_word(pieces.join("")) else pieces.map(piece => key_word(piece) else piece).join("-")
-}
-
-fn key_word(short: Str) -> Text? {
-  [word] = beats.words(short) else return none
-
-  // An apostrophe at the end may be for a "g", or may only close a quotation.
-  if short.ends_with("'") or short.ends_with("’") {
-    return vocabulary.in_full("{word}'") else vocabulary.in_full(word)
-  }
-
-  vocabulary.in_full(word)
-}
-
-fn is_apostrophe(c: Char) -> Bool { c is '\'' | '’' }
-
-fn is_hyphen(c: Char) -> Bool { c is '-' | '\u{2010}' | '\u{2011}' }
-
-// "Mo-rag", "whis-ky" and "is-n't" are words that the table knows, but "goat-rider" is heard as
-// two.
 fn unhyphenated(word: Str) -> List<Text> {
   pieces = beats.words(word)
-  whole = pieces.join("")
-  names = pieces.flat_map(names_in)
-  is_known = vocabulary.is_key_word(whole) or vocabulary.is_not(whole)
-  is_one_word =
-    pieces.size > 1 and (names_in(whole).size > names.size or (names.is_empty() and is_known))
-  if is_one_word { with_plain_names(whole) } else { pieces.flat_map(with_plain_names) }
+  if pieces.size > 1 and is_one_word(pieces) { return with_plain_names(pieces.join("")) }
+  pieces.flat_map(with_plain_names)
+}
+
+// "Mo-rag", "whis-ky" and "is-n't" are words that the table knows, but "goat-rider" is two.
+fn is_one_word(pieces: [Text]) -> Bool {
+  (whole, names) = (pieces.join(""), pieces.flat_map(names_spelled_by))
+  names_spelled_by(whole).size > names.size
+    or (names.is_empty() and (vocabulary.is_key_word(whole) or vocabulary.is_not(whole)))
 }
 
 fn with_plain_names(word: Text) -> List<Text> {
-  names = names_in(word)
+  names = names_spelled_by(word)
   if names.is_empty() { [word] } else { names }
-}
-
-// An apostrophe may join a name to another word, as in "O'Morag's", or shorten it, as in "Ishb'l".
-fn names_in(word: Text) -> List<Text> {
-  plain = beats.without_accents(word).lower_ascii()
-  pieces = plain.split('\'').list()
-  var names = List<Text>()
-  for at, piece in pieces {
-    for person in Person.all {
-      if piece == person.name or (at > 0 and is_shortened(person.name, pieces[at - 1], piece)) {
-        names.push_unique(person.name)
-      }
-    }
-  }
-
-  names
-}
-
-// Whether `front` and `back` spell the name, with at most one letter left out between them.
-fn is_shortened(name: Str, front: Str, back: Str) -> Bool {
-  name.strip_prefix(front) is some(rest) and rest.strip_suffix(back) is some(gap) and gap.size <= 1
 }
