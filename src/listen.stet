@@ -57,7 +57,7 @@ pub fn hear(line: Str) -> Heard {
       some(:kind) => heard.praised.push(about)
       some(:tale(deed, word)) => heard.teases.push(Gossip { about, deed, word })
       some(:cruel(word)) => heard.teases.push(Gossip { about, deed: none, word, is_cruel: true })
-      none => heard.teases.push(Gossip { about, deed: none, word: last_big_word(phrases) })
+      none => heard.teases.push(Gossip { about, deed: none, word: word_to_echo(phrases) })
     }
   }
 
@@ -180,7 +180,7 @@ fn without_self_talk(phrases: [Phrase]) -> List<Phrase> {
     for at, word in phrase {
       if vocabulary.is_you_or_she(word) { is_own = false }
       if vocabulary.is_i(word) or is_all_own { is_own = true }
-      if is_own and remarks.is_telling(word) and not (is_kept or reaches_out(phrase, at)) {
+      if is_own and vocabulary.is_descriptive(word) and not (is_kept or reaches_out(phrase, at)) {
         words[at] = ""
       }
     }
@@ -290,6 +290,6 @@ fn last_cues(words: [Text]) -> Map<Deed, Text> {
   cues
 }
 
-fn last_big_word(phrases: [Phrase]) -> Text? {
-  phrases.join([]).last_where(word => remarks.is_big(word))
+fn word_to_echo(phrases: [Phrase]) -> Text? {
+  phrases.join([]).last_where(word => vocabulary.can_be_echoed(word))
 }

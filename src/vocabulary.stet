@@ -1,5 +1,6 @@
 // The words that the table understands. Each list is of lower-case words, split by spaces.
 import ./deeds { Deed }
+import ./village { Person }
 
 // The words that bring a deed to mind. Their regular endings are understood too.
 table cues(deed: Deed) -> Str {
@@ -94,9 +95,15 @@ const small_words = """
   about like one not never nay aye yes well while though
   """
 
-pub fn is_small(word: Str) -> Bool {
-  word.size < 3 or word.has('\'') or has_word(small_words, word)
+pub fn is_name(word: Str) -> Bool { Person.from_name(word) is not none }
+
+// Whether a word could be thrown back as a question, as in "Herring? Not I".
+pub fn can_be_echoed(word: Str) -> Bool {
+  word.size >= 3 and not word.has('\'') and not has_word(small_words, word) and not is_name(word)
 }
+
+// Whether a word can be what the table hears of a woman. Even "lad's" can, though it has no echo.
+pub fn is_descriptive(word: Str) -> Bool { can_be_echoed(word) or sets_tone(word) }
 
 fn has_word(list: Str, word: Str) -> Bool { list.words().any(listed => listed == word) }
 
