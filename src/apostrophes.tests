@@ -1,4 +1,5 @@
 import ./listen { Heard }
+import ./plea { Plea }
 import ./song { Gossip }
 import ./vocabulary { every_key_word, yes_idioms }
 
@@ -13,10 +14,10 @@ fn shortenings(word: Str) -> List<Text> {
 }
 
 // The word that's thrown back is left out, since "dr'nk" may come back as "drunk".
-fn meaning(line: Str) -> (Heard, listen.Plea?) {
+fn meaning(line: Str) -> (Heard, Plea?) {
   heard = listen.hear(line)
   teases = heard.teases.map(gossip => Gossip { ..gossip, word: none })
-  (Heard { ..heard, teases }, listen.plea(line))
+  (Heard { ..heard, teases }, plea.hear(line))
 }
 
 // An apostrophe in these stands for no letter.
@@ -42,8 +43,8 @@ expect by_spelling(shortenable_words().reversed()) == full_spellings
 
 test "nor does it in a turn of speech that means yes" {
   (first, second) = each(yes_idioms)
-  for short in shortenings(first) { expect listen.plea("I {short} {second}") == :confession }
-  for short in shortenings(second) { expect listen.plea("I {first} {short}") == :confession }
+  for short in shortenings(first) { expect plea.hear("I {short} {second}") == :confession }
+  for short in shortenings(second) { expect plea.hear("I {first} {short}") == :confession }
 }
 
 test "nor does it in capitals, as a curly apostrophe, or with a hyphen anywhere beside it" {

@@ -1,5 +1,6 @@
 import ./by_hand
 import ./listen
+import ./plea
 import ./village { Person, Tale, Village, neighbors }
 
 // Returns whom the first hint teases, and with what deed.
@@ -32,7 +33,7 @@ test "a suggested line is heard as it was meant" (seed: u32) {
   }
 
   confession = compose.words_for(:confess(Deed.all[rng.below(Deed.all.size)]), length, "", edit rng)
-  expect listen.plea(confession) == :confession
+  expect plea.hear(confession) == :confession
 }
 
 test "a hint is a new line that the table accepts, even when lines are short and few" {

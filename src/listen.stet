@@ -2,7 +2,7 @@
 import ./deeds { Deed }
 import ./remarks { Remark }
 import ./song { Gossip, Question, teases_each_once }
-import ./village { Person, leader }
+import ./village { Person, leader, neighbor_called }
 import ./vocabulary
 import ./wording { Phrase }
 
@@ -77,56 +77,6 @@ fn Heard.is_banter(self) -> Bool {
   @praised.is_empty() and @teases.all(gossip => gossip.deed is none and not gossip.is_cruel)
 }
 
-pub type Plea = confession | denial
-
-// Hears a line as the answer to a tease. Her first yes or no decides, and it returns none if she
-// says neither.
-pub fn plea(line: Str) -> Plea? {
-  for phrase in wording.statements(line) {
-    if plea_in(with_plain_yeses(about_herself(phrase))) is some(found) { return found }
-  }
-
-  none
-}
-
-fn plea_in(words: [Text]) -> Plea? {
-  first = try words.find_where(word => vocabulary.is_yes(word) or vocabulary.is_no(word))
-  is_no = vocabulary.is_no(words[first])
-  noes = words[first..].first_items(3).count(word => vocabulary.is_no(word))
-
-  // "I did not" is a denial, and "I'll not deny it" is a confession.
-  if words[first] == "did" and noes > 0 { return :denial }
-  if is_no and words[first + 1..].first_items(1).has("deny") { return :confession }
-  if is_no { :denial } else { :confession }
-}
-
-// Puts an "aye" in place of each turn of speech that means one, such as "won't lie".
-fn with_plain_yeses(words: [Text]) -> List<Text> {
-  var plain = List<Text>()
-  for word in words {
-    if plain.last() is some(last) and vocabulary.is_yes_idiom(last, word) {
-      plain[plain.size - 1] = "aye"
-    } else {
-      plain.push(word)
-    }
-  }
-
-  plain
-}
-
-// Drops what follows a neighbor's name or a "she", as far as the next "I".
-fn about_herself(phrase: Phrase) -> List<Text> {
-  var own = List<Text>(), is_own = true
-  for word in phrase {
-    (stem, _) = word.cut('\'')
-    if stem == "she" or neighbor_called(word) is not none { is_own = false }
-    if vocabulary.is_i(word) { is_own = true }
-    if is_own { own.push(word) }
-  }
-
-  own
-}
-
 // Returns the neighbors whom a line names, in order.
 pub fn named(line: Str) -> List<Person> {
   claim every later in 0..result.size {
@@ -141,13 +91,6 @@ pub fn named(line: Str) -> List<Person> {
   }
 
   people
-}
-
-fn neighbor_called(word: Str) -> Person? {
-  claim result != leader
-
-  person = try Person.from_name(word)
-  if person == leader { none } else { person }
 }
 
 // Whether the line has a key word of this deed anywhere, however it's heard.

@@ -37,14 +37,6 @@ expect named("Ishbèl, Effié and Ùna") == [:ishbel, :effie, :una]
 expect named("İshbel, Mo\u{331}rag and Kir\u{ad}sty") == [:ishbel, :morag, :kirsty]
 expect named("Una, Effie and Una again") == [:una, :effie]
 
-expect plea("Aye, and I'm not sorry") == :confession
-expect plea("I did, I did") == :confession
-expect plea("I'll not deny it") == :confession
-expect plea("I did not") == :denial
-expect plea("That isn't true") == :denial
-expect plea("No, no, never") == :denial
-expect plea("What a fine night it is") is none
-
 test "each of two neighbors gets her own part of the line, or else shares it" {
   expect hear("Morag drinks and Una snores").teases.map(gossip => gossip.deed)
     == [some(:whisky), some(:snore)]
@@ -306,61 +298,6 @@ expect hear("Sorry, Una, for the goat") == Heard { praised: [:una] }
 expect hear("I love Morag, Effie, Una") == Heard { praised: [:morag, :effie, :una] }
 expect hear("Una is a hag, not Morag").teases[1..] == tease(:morag, none, none).teases
 expect hear("I spy Morag, but Una is a hag").teases[..1] == tease(:morag, none, "spy").teases
-
-test "a yes or a no that's about a neighbor makes no difference to the leader's plea" {
-  own = each("Aye", "I did", "I did not", "No", "I can't deny it", "That's a lie", "Hush now")
-  for word in "did didn't never not no true false lies guilty can't".words() {
-    for tease in ["Una {word} dance", "Una snores, she {word}", "Una snores and {word} hum"] {
-      expect (tease, plea(tease)) == (tease, none)
-      expect plea("{own}, {tease}") == plea(own) and plea("{tease}, {own}") == plea(own)
-    }
-  }
-}
-
-const pleas: List<(Str, Plea)> = [
-  ("Aye", :confession),
-  ("I did", :confession),
-  ("It's true", :confession),
-  ("I can't deny it", :confession),
-  ("I cannot deny it", :confession),
-  ("I won't lie", :confession),
-  ("I'll not deny it", :confession),
-  ("I did and won't lie", :confession),
-  ("I did I can't deny it", :confession),
-  ("No", :denial),
-  ("Never in my life", :denial),
-  ("I did not", :denial),
-  ("I did no such thing", :denial),
-  ("That's a lie", :denial),
-  ("Deny it I do", :denial),
-  ("Lie about me all you like", :denial),
-  ("I don't lie in bed", :denial),
-]
-
-test "the first yes or no decides, and nothing after a pause turns it round" {
-  (first, meant) = each(pleas)
-  expect plea(first) == meant
-  for pause in [",", ".", "!", ";", ":", " -", "--", "—", "…"] {
-    for (second, _) in pleas {
-      for line in ["{first}{pause} {second}", "Well{pause} {first}{pause} {second}?"] {
-        expect (line, plea(line)) == (line, some(meant))
-      }
-    }
-  }
-}
-
-test "words that run up to a question mark are neither a yes nor a no" {
-  (asked, _) = each(pleas)
-  expect plea("{asked}?") is none and plea("Hush, {asked}?! Hush") is none
-  for (answer, meant) in pleas {
-    expect (answer, plea("{asked}? {answer}")) == (answer, some(meant))
-  }
-}
-
-expect plea("I cannot dance") is none
-expect plea("Kirsty, that's a lie") == :denial
-expect plea("Kirsty I confess") == :confession
-expect plea("Mairi never did") == :denial
 
 test "a question asks one neighbor about another, and teases nobody" {
   line = each(

@@ -4,6 +4,7 @@ import ./beats
 import ./compose
 import ./listen { Heard }
 import ./mood { Feeling, Mood }
+import ./plea { Plea }
 import ./singers
 import ./song { Gossip, Meaning, Question, Song, Tease, Verse }
 import ./village { Person, Village, leader, neighbors }
@@ -203,7 +204,7 @@ pub fn Session.lead(edit self, line: Str) {
   @events.push(:sang(verse))
   if owed is some(tease) {
     @leader_last_teased = @round
-    if is_news and listen.plea(line) is some(plea) { @weigh_plea(plea, tease.by) }
+    if is_news and plea.hear(line) is some(pleaded) { @weigh_plea(pleaded, tease.by) }
   }
 
   if is_repeat {
@@ -265,8 +266,8 @@ pub fn Session.bring_home(edit self) {
 }
 
 // Fresh gossip about the leader always comes from a witness, so it's true.
-fn Session.weigh_plea(edit self, plea: listen.Plea, witness: Person) {
-  match plea {
+fn Session.weigh_plea(edit self, pleaded: Plea, witness: Person) {
+  match pleaded {
     :confession => {
       @laughs += 1
       @shift_all(1)

@@ -15,6 +15,14 @@ pub table Person | called: Str | nature: Str {
 pub const leader = Person.mairi
 pub const neighbors: List<Person> = [:morag, :effie, :ishbel, :kirsty, :una]
 
+// Takes a name in lower case.
+pub fn neighbor_called(word: Str) -> Person? {
+  claim result != leader
+
+  person = try Person.from_name(word)
+  if person == leader { none } else { person }
+}
+
 pub table friend(person: Person) -> Person? {
   :morag            => :effie
   :effie            => :morag

@@ -52,11 +52,14 @@ pub fn is_kind(word: Str) -> Bool { has_word(kind_words, word) }
 // These kind words are meant for someone else, even after an "I".
 pub fn is_courtesy(word: Str) -> Bool { has_word("sorry forgive thank thanks", word) }
 
-// Each of these two takes in contractions, such as "I'm" and "you're".
-pub fn is_i(word: Str) -> Bool { word.cut('\'').0 == "i" }
+// The pronouns take in their contractions, such as "I'm" and "you're".
+fn uncontracted(word: Str) -> Str { word.cut('\'').0 }
+
+pub fn is_i(word: Str) -> Bool { uncontracted(word) == "i" }
+pub fn is_she(word: Str) -> Bool { uncontracted(word) == "she" }
 
 pub fn is_you_or_she(word: Str) -> Bool {
-  has_word("you your ye thee thou thy she her", word.cut('\'').0)
+  has_word("you your ye thee thou thy she her", uncontracted(word))
 }
 
 const yes_words = "aye ay yes true did confess admit guilty"
