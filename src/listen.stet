@@ -1,14 +1,15 @@
-// Works out what the table makes of a line in the player's own words.
+// Works out what the table makes of a line in the player's own words. wording.stet finds the words,
+// remarks.stet says whom they're about, and tone.stet says what they amount to.
 import ./deeds { Deed }
 import ./remarks { Remark }
+import ./self_talk
 import ./song { Gossip, Question, teases_each_once }
+import ./tone { Clause, Tone }
 import ./village { Person, leader, neighbor_called }
 import ./vocabulary
 import ./wording { Phrase }
 
 pub data Heard { teases: List<Gossip> = [], praised: List<Person> = [], question: Question? = none }
-
-type Tone = cruel(Text) | tale(Deed, Text) | kind
 
 pub fn hear(line: Str) -> Heard {
   // Only neighbors are teased or praised, and none is both, or is teased twice.
@@ -52,12 +53,11 @@ pub fn hear(line: Str) -> Heard {
       heard.praised.has(people[done]) or any gossip in heard.teases { gossip.about == people[done] }
     }
 
-    phrases = said_of(about, said)
-    match tone(phrases) {
-      some(:kind) => heard.praised.push(about)
-      some(:tale(deed, word)) => heard.teases.push(Gossip { about, deed, word })
-      some(:cruel(word)) => heard.teases.push(Gossip { about, deed: none, word, is_cruel: true })
-      none => heard.teases.push(Gossip { about, deed: none, word: word_to_echo(phrases) })
+    match tone_toward(about, said) {
+      :kind => heard.praised.push(about)
+      :tale(deed, word) => heard.teases.push(Gossip { about, deed, word })
+      :cruel(word) => heard.teases.push(Gossip { about, deed: none, word, is_cruel: true })
+      :banter(word) => heard.teases.push(Gossip { about, deed: none, word })
     }
   }
 
@@ -98,141 +98,36 @@ pub fn touches_on(line: Str, deed: Deed) -> Bool {
   wording.phrases(line).any(phrase => phrase.any(word => vocabulary.is_cue(word, deed)))
 }
 
-fn said_of(person: Person, said: [Remark]) -> List<Phrase> {
+// How much the words from her name on say of her.
+type OwnWords = nothing | banter | more_than_banter
+
+// Hears all that's said of her: the words from her name on, and her share of those before it.
+fn tone_toward(person: Person, said: [Remark]) -> Tone {
   hers = said.filter(remark => remark.about.has(person))
-  own = hers.flat_map(remark => remark.phrases)
-  if hers.all(remark => remark.preamble.is_empty()) { return own }
-
-  // The words before her name are hers too. But the fool isn't in "I'm a fool, but Una snores", and
-  // in "Goat? Una snores" the goat is an old tale.
-  (has_words, has_tone) = (remarks.says_something(own), tone(own) is not none)
-  hers.flat_map(remark => {
-    preamble = if has_words { without_self_talk(remark.preamble) } else { remark.preamble }
-    preamble.filter(phrase => not (has_tone and tone([phrase]) is some(:tale(_, _))))
-      + remark.phrases
-  })
-}
-
-// Blanks out what the leader says of herself, from an "I" as far as a "you" or a "she". A blank
-// keeps the word's place, so that a "not" reaches no further than it did.
-fn without_self_talk(phrases: [Phrase]) -> List<Phrase> {
-  var kept = List<Phrase>(), is_own = false
-  for phrase in phrases {
-    var words = copy phrase
-    (is_kept, is_all_own) = (is_endearment(phrase), ends_in_i_am(phrase))
-    for at, word in phrase {
-      if vocabulary.is_you_or_she(word) { is_own = false }
-      if vocabulary.is_i(word) or is_all_own { is_own = true }
-      if is_own and vocabulary.is_descriptive(word) and not (is_kept or reaches_out(phrase, at)) {
-        words[at] = ""
-      }
-    }
-
-    kept.push(words)
+  own = own_words(hers.flat_map(remark => remark.phrases))
+  var clauses = List<Clause>()
+  for remark in hers {
+    clauses.append(her_share(remark.preamble.map(tone.whole), own))
+    clauses.append(remark.phrases.map(tone.whole))
   }
 
-  kept
+  tone.of(clauses)
 }
 
-// As "fool that I am" and "bonnie I may be" do.
-fn ends_in_i_am(phrase: Phrase) -> Bool {
-  phrase.last() is some("am" | "was" | "be" | "been")
-    and phrase.last_items(3).any(word => vocabulary.is_i(word))
+fn own_words(phrases: [Phrase]) -> OwnWords {
+  if not remarks.says_something(phrases) { return :nothing }
+  if tone.of(phrases.map(tone.whole)) is :banter(_) { :banter } else { :more_than_banter }
 }
 
-// Whether it's a kind phrase that stands alone, as "my darling" does and "and bonnie" doesn't.
-fn is_endearment(phrase: Phrase) -> Bool {
-  not phrase.any(word => vocabulary.is_i(word) or word == "and" or vocabulary.is_but(word))
-    and tone([phrase]) is some(:kind)
-}
-
-// Whether the word is an apology or thanks, or a kind one just before a "you", as in "I love you".
-fn reaches_out(phrase: Phrase, at: Int) -> Bool {
-  vocabulary.is_courtesy(phrase[at])
-    or (phrase[at + 1..].first_items(3).any(word => vocabulary.is_you_or_she(word))
-      and is_kindly_meant(phrase, at))
-}
-
-fn tone(phrases: [Phrase]) -> Tone? {
-  meant = phrases.flat_map(without_negated)
-  if meant.first_where(word => vocabulary.is_cruel(word)) is some(word) { return :cruel(word) }
-  if phrases.any(has_kind_word) { return :kind }
-  if likeliest_deed(phrases.join([])) is some((deed, word)) { return :tale(deed, word) }
-  none
-}
-
-// A "not" undoes the two words after it, so that "no fool" isn't cruel, nor "not so fair" kind.
-fn is_negated(phrase: Phrase, at: Int) -> Bool {
-  phrase[..at].last_items(2).any(word => vocabulary.is_not(word))
-}
-
-fn without_negated(phrase: Phrase) -> List<Text> {
-  var meant = List<Text>()
-  for at, word in phrase {
-    if not is_negated(phrase, at) { meant.push(word) }
+// The more that her own words say, the less of a preamble is hers.
+fn her_share(preamble: List<Clause>, own: OwnWords) -> List<Clause> {
+  match own {
+    // "Aye, I rode a goat, Ishbel" gives her the goat.
+    :nothing => preamble
+    // "I'm a fool, but Una hums" doesn't give her the fool.
+    :banter => self_talk.set_aside(preamble)
+    // "Goat? Una snores" doesn't even give her the goat, which is an old tale thrown back.
+    :more_than_banter =>
+      self_talk.set_aside(preamble).filter(clause => tone.of([clause]) is not :tale(_, _))
   }
-
-  meant
-}
-
-fn has_kind_word(phrase: Phrase) -> Bool {
-  for at in 0..phrase.size {
-    if is_kindly_meant(phrase, at) { return true }
-  }
-
-  false
-}
-
-fn is_kindly_meant(phrase: Phrase, at: Int) -> Bool {
-  (vocabulary.is_kind(phrase[at]) or declares_love(phrase, at))
-    and not is_negated(phrase, at)
-    and not is_in_tale(phrase, at)
-}
-
-fn declares_love(phrase: Phrase, at: Int) -> Bool {
-  phrase[at] == "love" and phrase[..at].last_items(2).any(word => word == "i" or word == "we")
-}
-
-// They have no spaces, so that one still matches when a hyphen has split a word ("Sun-day best").
-const tale_wordings: List<Text> =
-  Deed.all.flat_map(deed => deed.versions().map(version => version.lower_ascii().replace(" ", "")))
-
-// Whether the word is inside the game's own wording of a tale, as in "poached the laird's best
-// fish".
-fn is_in_tale(phrase: Phrase, at: Int) -> Bool {
-  tale_wordings.any(tale => {
-    tale.cut_text(phrase[at]) is (front, some(back))
-      and phrase[..at].last_items(front.size).join("").ends_with(front)
-      and phrase[at + 1..].first_items(back.size).join("").starts_with(back)
-  })
-}
-
-// Returns the deed with the most cues, or the earliest of those, and the last of its cues, which
-// is the likeliest to be a noun.
-fn likeliest_deed(words: [Text]) -> (Deed, Text)? {
-  var best: (Deed, Text)? = none, most = 0
-  for deed, last in last_cues(words) {
-    cues = words.count(word => vocabulary.is_cue(word, deed))
-    if cues > most {
-      best = (deed, last)
-      most = cues
-    }
-  }
-
-  best
-}
-
-fn last_cues(words: [Text]) -> Map<Deed, Text> {
-  var cues = Map<Deed, Text>()
-  for word in words {
-    for deed in Deed.all {
-      if vocabulary.is_cue(word, deed) { cues[deed] = word }
-    }
-  }
-
-  cues
-}
-
-fn word_to_echo(phrases: [Phrase]) -> Text? {
-  phrases.join([]).last_where(word => vocabulary.can_be_echoed(word))
 }

@@ -34,7 +34,7 @@ pub fn split(line: Str) -> List<Remark> {
 fn parts(phrase: Phrase) -> List<Phrase> {
   var found = List<Phrase>(), part = List<Text>(), has_name = false
   for word in phrase {
-    if word == "and" or vocabulary.is_but(word) or (has_name and is_name(word)) {
+    if vocabulary.is_link(word) or (has_name and is_name(word)) {
       found.push(replace(edit part, []))
       has_name = false
     }

@@ -76,6 +76,7 @@ pub fn is_no(word: Str) -> Bool { is_not(word) or has_word(no_words, word) }
 pub fn is_not(word: Str) -> Bool { has_word(not_words, word) or word.ends_with("n't") }
 
 pub fn is_but(word: Str) -> Bool { has_word("but while though", word) }
+pub fn is_link(word: Str) -> Bool { word == "and" or is_but(word) }
 
 // Whether a word makes more than banter of a remark.
 pub fn sets_tone(word: Str) -> Bool { is_cruel(word) or is_kind(word) or deed_by_cue.has(word) }
