@@ -35,9 +35,9 @@ pub fn is_cue(word: Str, deed: Deed) -> Bool { deed_cued_by(word) == deed }
 const cruel_words =
   "ugly stupid hag witch fool idiot stink stank filthy liar slut whore bitch useless"
 
-const cruel_forms: Set<Text> = Set.of(forms(cruel_words))
+const cruel_set: Set<Text> = Set.of(forms(cruel_words))
 
-pub fn is_cruel(word: Str) -> Bool { cruel_forms.has(word) }
+pub fn is_cruel(word: Str) -> Bool { cruel_set.has(word) }
 
 const kind_words = """
   kind kinder kindly kindness bonnie bonny fair fairer sweet sweeter sweetly lovely dear darling
@@ -47,7 +47,9 @@ const kind_words = """
   finest fairest kindest sweetest bonniest loveliest dearest bless sorry forgive thank thanks
   """
 
-pub fn is_kind(word: Str) -> Bool { has_word(kind_words, word) }
+const kind_set: Set<Text> = Set.of(listed(kind_words))
+
+pub fn is_kind(word: Str) -> Bool { kind_set.has(word) }
 
 // These kind words are meant for someone else, even after an "I".
 pub fn is_courtesy(word: Str) -> Bool { has_word("sorry forgive thank thanks", word) }
@@ -83,9 +85,7 @@ pub fn sets_tone(word: Str) -> Bool { is_cruel(word) or is_kind(word) or deed_by
 
 // The words that set a tone, or say yes or no.
 pub const key_words: Set<Text> = Set.of(
-  deed_by_cue.keys()
-    + cruel_forms.keys()
-    + "{kind_words} {yes_words} {no_words} {not_words}".words().map(word => "{word}")
+  deed_by_cue.keys() + cruel_set.keys() + listed("{kind_words} {yes_words} {no_words} {not_words}")
 )
 
 pub fn is_key_word(word: Str) -> Bool { key_words.has(word) }
@@ -99,17 +99,21 @@ const small_words = """
   about like one not never nay aye yes well while though
   """
 
+const small_set: Set<Text> = Set.of(listed(small_words))
+
 pub fn is_name(word: Str) -> Bool { Person.from_name(word) is not none }
 
 // Whether a word could be thrown back as a question, as in "Herring? Not I".
 pub fn can_be_echoed(word: Str) -> Bool {
-  word.size >= 3 and not word.has('\'') and not has_word(small_words, word) and not is_name(word)
+  word.size >= 3 and not word.has('\'') and not small_set.has(word) and not is_name(word)
 }
 
 // Whether a word can be what the table hears of a woman. Even "lad's" can, though it has no echo.
 pub fn is_descriptive(word: Str) -> Bool { can_be_echoed(word) or sets_tone(word) }
 
-fn has_word(list: Str, word: Str) -> Bool { list.words().any(listed => listed == word) }
+fn has_word(list: Str, word: Str) -> Bool { list.words().has(word) }
+
+fn listed(list: Str) -> List<Text> { list.words().map(word => "{word}") }
 
 // Returns each listed word, bare and with each regular ending.
 pub fn forms(list: Str) -> List<Text> {
