@@ -12,8 +12,9 @@ import ./village { Person, Village, leader, neighbors }
 // A verse does one unit of work on the cloth, and so does the laugh of a woman with no grudge.
 pub const cloth_work = 60
 
-// After this many diversions and challenges, the song comes back to the leader.
-const max_diversions = 2
+// A detour is a diversion or a challenge, and either adds two verses. After this many, the song
+// comes back to the leader.
+const max_detours = 2
 
 // The neighbors leave this many rounds between teasings of the leader.
 const leaders_rest = 2
@@ -54,24 +55,22 @@ pub type Session {
   pub readonly round: Int = 1,
   pub readonly grudges: List<Grudge> = [],  // oldest first
   laughs: Int = 0,
-  diversions: Int = 0,  // in this round
+  detours: Int = 0,  // in this round
   leader_last_teased: Int = 0,
   passes: Size = 0,
   last_passed: Int? = none,
   events: List<Event> = [],
   rng: random.Rng,
 }
-  claim 0 <= @diversions <= max_diversions
+  claim 0 <= @detours <= max_detours
   // Each of the five neighbors has a mood, so none can be overlooked when the song is judged.
   claim @moods.size == 5 and every at, mood in @moods { mood.person == neighbors[at] }
   // The leader's teases start no grudge.
   claim every grudge in @grudges { grudge.against != leader }
   claim every method { @song.continues(old @song) }
 
-// The verses that are sure to come, and the two that each further diversion or challenge would add.
-spec fn Session.verses_ahead(self) -> Int {
-  @song.waiting.size + 2 * (max_diversions - @diversions)
-}
+// The verses that are sure to come, and the two that each further detour would add.
+spec fn Session.verses_ahead(self) -> Int { @song.waiting.size + 2 * (max_detours - @detours) }
 
 // The most verses that the song can have before the leader sings again.
 spec fn Session.longest(self) -> Int { @song.verses.size + @verses_ahead() }
@@ -163,7 +162,7 @@ pub fn Session.lead(edit self, line: Str) {
   claim @is_leaders_turn()
 
   // The answers come to an end: one from each woman who is named or was waiting, and two more
-  // verses for each of at most two diversions or challenges.
+  // verses for each of at most two detours.
   claim @song.verses.size - (old @song).verses.size
     <= 1
       + listen.hear(line).teases.size
@@ -306,6 +305,22 @@ fn Session.follow(edit self, heard: Heard) {
   @hear_answers()
 }
 
+fn Session.bears_grudge(self, bearer: Person, against: Person) -> Bool {
+  @grudges.has(Grudge { bearer, against })
+}
+
+fn Session.bears_any_grudge(self, person: Person) -> Bool {
+  @grudges.any(grudge => grudge.bearer == person)
+}
+
+// Returns the grudge that she now bears, if a neighbor's tease has stung her.
+fn Session.start_grudge(edit self, tease: Tease, feeling: Feeling) -> Grudge? {
+  if feeling is not :stung or tease.by == leader { return none }
+  grudge = Grudge { bearer: tease.gossip.about, against: tease.by }
+  @grudges.push_unique(grudge)
+  grudge
+}
+
 fn Session.make_peace(edit self, praised: [Person]) {
   for grudge in @grudges {
     if grudge.is_mended_by(praised) { @events.push(:forgave(grudge)) }
@@ -324,7 +339,7 @@ fn Session.reply(edit self, question: Question) {
   claim @has_reply_at((old @song).verses.size, question)
 
   meaning: Meaning = if @fair_game().has(question.about) {
-    has_grudge = @grudges.has(Grudge { bearer: question.asked, against: question.about })
+    has_grudge = @bears_grudge(question.asked, question.about)
     singers.reply(@song, question.asked, question.about, has_grudge, edit @rng)
   } else {
     :leave_be
@@ -362,58 +377,68 @@ fn Session.answer(edit self, tease: Tease) {
       and not @song.verses[at + 1].teases.is_empty()
   }
 
-  singer = tease.gossip.about
-  feeling = @moods[seat(singer)].take_tease(singers.barb(@song, tease), @round)
-  if feeling.raises_laugh and not @grudges.any(grudge => grudge.bearer == singer) { @laughs += 1 }
-  if feeling is :unburdened { @shift_all(1) }
-
-  var asides: List<Event> = [:felt(singer, feeling)]
-  if feeling is :stung and tease.by != leader {
-    grudge = Grudge { bearer: singer, against: tease.by }
-    @grudges.push_unique(grudge)
-    asides.push(:begrudged(grudge))
-  }
-
-  if @diversion(singer, feeling) is some(meaning) {
-    @divert(tease.gossip, asides, meaning)
+  reaction = @react(tease)
+  if @choose_diversion(tease.gossip.about, reaction.feeling) is some(diversion) {
+    @divert(tease.gossip, reaction, diversion)
   } else {
-    answer = singers.answer(@song, tease.gossip, feeling, edit @rng)
-    @sing(singer, answer)
-    @events.extend(asides)
-    if feeling is :tickled and answer is :deny(gossip) { @challenge(gossip) }
+    answer = singers.answer(@song, tease.gossip, reaction.feeling, edit @rng)
+    @sing_answer(tease.gossip.about, answer, reaction)
+    if reaction.feeling is :tickled and answer is :deny(gossip) { @challenge(gossip) }
   }
 }
 
-// A diversion takes two verses: one to brush off the gossip, and one to tease someone else.
-fn Session.divert(edit self, gossip: Gossip, asides: [Event], tease: Meaning) {
-  proved require @song.due()?.gossip == gossip and singers.may_tease(gossip.about, tease, @song)
-  proved require @diversions < max_diversions
+// What a tease does to a woman.
+data Reaction { feeling: Feeling, grudge: Grudge? }
 
-  @sing(gossip.about, :brush_off(gossip))
-  @events.extend(asides)
-  @sing(gossip.about, tease)
-  @diversions += 1
+// This comes before her answer is chosen, so that a new grudge already steers it.
+fn Session.react(edit self, tease: Tease) -> Reaction {
+  person = tease.gossip.about
+  feeling = @moods[seat(person)].take_tease(singers.barb(@song, tease), @round)
+  if feeling.raises_laugh and not @bears_any_grudge(person) { @laughs += 1 }
+  if feeling is :unburdened { @shift_all(1) }
+  Reaction { feeling, grudge: @start_grudge(tease, feeling) }
+}
+
+// The asides come straight after her answer, and before anything that it sets off.
+fn Session.sing_answer(edit self, singer: Person, answer: Meaning, reaction: Reaction) {
+  proved require singers.may_sing(singer, answer, @song)
+  claim singers.has_sung(singer, answer, old @song, @song)
+
+  @sing(singer, answer)
+  @events.push(:felt(singer, reaction.feeling))
+  if reaction.grudge is some(grudge) { @events.push(:begrudged(grudge)) }
+}
+
+// She brushes off the gossip, and then teases someone else.
+fn Session.divert(edit self, gossip: Gossip, reaction: Reaction, diversion: Meaning) {
+  proved require @song.due()?.gossip == gossip and singers.may_tease(gossip.about, diversion, @song)
+  proved require @detours < max_detours
+
+  @sing_answer(gossip.about, :brush_off(gossip), reaction)
+  @sing(gossip.about, diversion)
+  @detours += 1
 }
 
 // When a harmless true tale has been denied, someone who saw it may speak up.
 fn Session.challenge(edit self, denied: Gossip) {
   deed = denied.deed else return
-  if not @has_room_for_more() or @rng.below(3) == 0 { return }
+  if not @has_room_for_detour() or @rng.below(3) == 0 { return }
   witness = singers.witness(@song, denied.about, deed, neighbors) else return
   @sing(witness, :vouch(denied.about, deed))
-  @diversions += 1
+  @detours += 1
 }
 
-// Returns the tease that a singer will turn on someone else, if she wants to and has one.
-fn Session.diversion(edit self, singer: Person, feeling: Feeling) -> Meaning? {
+// A diversion is the tease that she turns on someone else. Returns none unless she wants one and
+// has one.
+fn Session.choose_diversion(edit self, singer: Person, feeling: Feeling) -> Meaning? {
   claim identical(@song, old @song)
   claim if result is some(meaning) {
-    singers.may_tease(singer, meaning, @song) and @diversions < max_diversions
+    singers.may_tease(singer, meaning, @song) and @detours < max_detours
   }
 
-  claim @diversions == old @diversions
+  claim @detours == old @detours
 
-  if not @has_room_for_more() or not singers.wants_to_divert(singer, feeling, edit @rng) {
+  if not @has_room_for_detour() or not singers.wants_to_divert(singer, feeling, edit @rng) {
     return none
   }
 
@@ -426,13 +451,13 @@ fn Session.choose_tease(edit self, singer: Person, is_hurt: Bool) -> Meaning? {
   claim if result is some(meaning) { singers.may_tease(singer, meaning, @song) }
 
   targets = @fair_game()
-  resented = targets.filter(against => @grudges.has(Grudge { bearer: singer, against }))
+  resented = targets.filter(target => @bears_grudge(singer, target))
   singers.tease(@song, singer, resented, is_hurt, edit @rng)
     else singers.tease(@song, singer, targets, is_hurt, edit @rng)
 }
 
-fn Session.has_room_for_more(self) -> Bool {
-  @diversions < max_diversions and not @is_cloth_done() and @moods.all(mood => mood.is_willing())
+fn Session.has_room_for_detour(self) -> Bool {
+  @detours < max_detours and not @is_cloth_done() and @moods.all(mood => mood.is_willing())
 }
 
 // The neighbors spare anyone who is flagging, so it's never they who drive her away.
@@ -465,7 +490,7 @@ fn Session.end_round(edit self) {
 
   if not restless.is_empty() { @events.push(:restless(restless)) }
   @round += 1
-  @diversions = 0
+  @detours = 0
 }
 
 fn Session.shift_all(edit self, change: Int) {

@@ -385,7 +385,7 @@ test "the laughs of a woman with a grudge do no work, though her verses do" {
   session.lead("Una talks to all her hens")
   expect session.take_events().has(:felt(:una, :amused)) and session.work_done() == 3
   session.lead("Morag and Una are kind")
-  session.diversions = max_diversions
+  session.detours = max_detours
   work = session.work_done()
   session.lead("Una counts her silver spoons")
   expect session.work_done() == work + 3
