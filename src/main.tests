@@ -9,6 +9,19 @@ fn transcript(input: [u8], seed: Int = 1) -> Text {
   ran.stdout
 }
 
+const readme: [u8] = embed "../README.md"
+
+test "the example in README.md runs as it's shown" with scenarios {
+  text = try readme.utf8()
+  (refrain, opening) = ("Hi ri ri o", "Morag has a sweetheart, O")
+  expect ["tmp/main --seed 3\n", "`{refrain}`", "`{opening}`"].all(step => text.contains(step))
+
+  (shown, _) = (try text.cut_text("```text\n").1).cut_text("```")
+  with_game(() => {
+    expect transcript("{refrain}\n{opening}\n", 3).contains("{screen.opening_prompt}\n\n{shown}")
+  })
+}
+
 test "a verse is followed by the refrain, just as it was typed" with scenarios {
   with_game(() => {
     expect transcript("Hì RI,  o-ho!\nThump the cloth along\n")
